@@ -1,0 +1,3 @@
+# Picked Pallet Stack Check
+
+Judges a mixed pallet's stacking plan for crushing, overhang and separation of goods.
