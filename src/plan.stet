@@ -113,7 +113,7 @@ pub fn Plan.problem(self, rules: Rules) -> Invalid? {
 }
 
 fn Rules.unlisted_goods(self) -> Text? {
-  var named = List<Text>()
+  var named = List<Name>()
   for rule in @keep_apart { named.extend([rule.goods, rule.from]) }
   for rule in @never_above { named.extend([rule.goods, rule.over]) }
   named.first_where(goods => not @goods.has(goods))
