@@ -1,0 +1,22 @@
+// The ways that a stack can break the warehouse's rules. Each one names the cartons at fault.
+import json { Json }
+
+pub type Fault =
+  | crushed(Crushed)
+  | unsupported(Unsupported)
+  | overhang(Overhang)
+  | too_tall(TooTall)
+
+pub Fault is Json { tag = :member("fault") }
+
+pub type Side = left | right | front | back
+
+// `under` lists the cartons whose weight comes directly onto it.
+pub data Crushed { carton: Text, load_g: Int, max_load_g: Int, under: List<Text> }
+
+pub data Unsupported { carton: Text, held_mm2: Int, base_mm2: Int, min_support_percent: Int }
+
+// This is the side that it sticks out furthest on.
+pub data Overhang { carton: Text, side: Side, overhang_mm: Int, max_overhang_mm: Int }
+
+pub data TooTall { carton: Text, top_mm: Int, max_height_mm: Int }

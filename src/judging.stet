@@ -1,0 +1,82 @@
+// Holds a plan against the warehouse's rules.
+import ./faults { Crushed, Fault, Overhang, Side, TooTall, Unsupported }
+import ./geometry { Rect }
+import ./loads { Loads, pass_down }
+import ./plan { Carton, Pallet, Plan, Rules }
+import ./stack { Stack }
+
+pub data Judgment { stack: Stack, loads: Loads, faults: List<Fault> }
+
+// Finds every fault, from the bottom of the stack up.
+pub fn judge(plan: Plan, rules: Rules) -> Judgment {
+  stack = Stack(plan, rules.contact_gap_mm)
+  loads = pass_down(stack)
+  var faults = List<Fault>()
+  for at, carton in stack.cartons {
+    if crush_fault(stack, loads, at) is some(fault) { faults.push(fault) }
+    if support_fault(carton, stack.patches(at), rules) is some(fault) { faults.push(fault) }
+    if overhang_fault(carton, plan.pallet, rules) is some(fault) { faults.push(fault) }
+    if height_fault(carton, rules) is some(fault) { faults.push(fault) }
+  }
+
+  Judgment { stack, loads, faults }
+}
+
+fn crush_fault(stack: Stack, loads: Loads, at: Size) -> Fault? {
+  carton = stack.cartons[at]
+  if loads.on_top[at] <= carton.max_load_g { return none }
+
+  :crushed(Crushed {
+    carton: carton.id,
+    load_g: loads.on_top[at],
+    max_load_g: carton.max_load_g,
+    under: stack.resting_on(at).map(upper => stack.cartons[upper].id),
+  })
+}
+
+// A carton that nothing holds up is at fault even if the rules ask for 0%.
+pub fn support_fault(carton: Carton, patches: [Rect], rules: Rules) -> Fault? {
+  held_mm2 = patches.sum(patch => patch.area())
+  base_mm2 = carton.width_mm * carton.depth_mm
+  if held_mm2 > 0 and held_mm2 * 100 >= base_mm2 * rules.min_support_percent { return none }
+
+  :unsupported(Unsupported {
+    carton: carton.id,
+    held_mm2,
+    base_mm2,
+    min_support_percent: rules.min_support_percent,
+  })
+}
+
+fn overhang_fault(carton: Carton, pallet: Pallet, rules: Rules) -> Fault? {
+  var side = Side.left
+  for other in Side.all {
+    if overhang(carton, pallet, other) > overhang(carton, pallet, side) { side = other }
+  }
+
+  overhang_mm = overhang(carton, pallet, side)
+  if overhang_mm <= rules.max_overhang_mm { return none }
+  :overhang(Overhang {
+    carton: carton.id,
+    side,
+    overhang_mm,
+    max_overhang_mm: rules.max_overhang_mm,
+  })
+}
+
+// This is negative for a carton that stops short of the edge.
+fn overhang(carton: Carton, pallet: Pallet, side: Side) -> Int {
+  match side {
+    :left => -carton.x_mm
+    :right => carton.x_mm + carton.width_mm - pallet.width_mm
+    :front => -carton.y_mm
+    :back => carton.y_mm + carton.depth_mm - pallet.depth_mm
+  }
+}
+
+pub fn height_fault(carton: Carton, rules: Rules) -> Fault? {
+  max_height_mm = try rules.max_height_mm
+  top_mm = carton.z_mm + carton.height_mm
+  if top_mm <= max_height_mm { return none }
+  :too_tall(TooTall { carton: carton.id, top_mm, max_height_mm })
+}
