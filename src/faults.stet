@@ -4,6 +4,7 @@ import json { Json }
 pub type Fault =
   | crushed(Crushed)
   | unsupported(Unsupported)
+  | tipping(Tipping)
   | overhang(Overhang)
   | too_tall(TooTall)
 
@@ -15,6 +16,8 @@ pub type Side = left | right | front | back
 pub data Crushed { carton: Text, load_g: Int, max_load_g: Int, under: List<Text> }
 
 pub data Unsupported { carton: Text, held_mm2: Int, base_mm2: Int, min_support_percent: Int }
+
+pub data Tipping { carton: Text }
 
 // This is the side that it sticks out furthest on.
 pub data Overhang { carton: Text, side: Side, overhang_mm: Int, max_overhang_mm: Int }

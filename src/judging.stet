@@ -1,9 +1,10 @@
 // Holds a plan against the warehouse's rules.
-import ./faults { Crushed, Fault, Overhang, Side, TooTall, Unsupported }
+import ./faults { Crushed, Fault, Overhang, Side, Tipping, TooTall, Unsupported }
 import ./geometry { Rect }
 import ./loads { Loads, pass_down }
 import ./plan { Carton, Pallet, Plan, Rules }
 import ./stack { Stack }
+import ./tipping { find_tipping }
 
 pub data Judgment { stack: Stack, loads: Loads, faults: List<Fault> }
 
@@ -11,10 +12,12 @@ pub data Judgment { stack: Stack, loads: Loads, faults: List<Fault> }
 pub fn judge(plan: Plan, rules: Rules) -> Judgment {
   stack = Stack(plan, rules.contact_gap_mm)
   loads = pass_down(stack)
+  tips = find_tipping(stack, loads)
   var faults = List<Fault>()
   for at, carton in stack.cartons {
     if crush_fault(stack, loads, at) is some(fault) { faults.push(fault) }
     if support_fault(carton, stack.patches(at), rules) is some(fault) { faults.push(fault) }
+    if tips[at] { faults.push(:tipping(Tipping { carton: carton.id })) }
     if overhang_fault(carton, plan.pallet, rules) is some(fault) { faults.push(fault) }
     if height_fault(carton, rules) is some(fault) { faults.push(fault) }
   }

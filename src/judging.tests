@@ -45,6 +45,11 @@ test "a carton with nothing under it is unsupported whatever the rules" {
   ]
 }
 
+test "a carton that tips is at fault" {
+  expect faults_of([carton("a", 0, 0, 0), carton("b", 200, 0, 200)], lax_rules())
+    == [:tipping(Tipping { carton: "b" })]
+}
+
 test "overhang is limited on all four sides" {
   rules = Rules { ..lax_rules(), max_overhang_mm: 10 }
   expect faults_of([carton("a", -10, -10, 0), carton("b", 810, 410, 0)], rules) == []
