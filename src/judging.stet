@@ -1,4 +1,5 @@
 // Holds a plan against the warehouse's rules.
+import ./balance { balance_faults }
 import ./faults { Crushed, Fault, Overhang, Side, Tipping, TooTall, Unsupported }
 import ./geometry { Rect }
 import ./loads { Loads, pass_down }
@@ -8,7 +9,7 @@ import ./tipping { find_tipping }
 
 pub data Judgment { stack: Stack, loads: Loads, faults: List<Fault> }
 
-// Finds every fault, from the bottom of the stack up.
+// Finds every fault. Those of single cartons come first, from the bottom of the stack up.
 pub fn judge(plan: Plan, rules: Rules) -> Judgment {
   stack = Stack(plan, rules.contact_gap_mm)
   loads = pass_down(stack)
@@ -22,6 +23,7 @@ pub fn judge(plan: Plan, rules: Rules) -> Judgment {
     if height_fault(carton, rules) is some(fault) { faults.push(fault) }
   }
 
+  faults.append(balance_faults(stack.cartons, plan.pallet, rules.max_off_center_mm))
   Judgment { stack, loads, faults }
 }
 
