@@ -7,6 +7,8 @@ pub type Fault =
   | tipping(Tipping)
   | overhang(Overhang)
   | too_tall(TooTall)
+  | too_close(TooClose)
+  | above(Above)
   | off_center(OffCenter)
 
 pub Fault is Json { tag = :member("fault") }
@@ -24,6 +26,16 @@ pub data Tipping { carton: Text }
 pub data Overhang { carton: Text, side: Side, overhang_mm: Int, max_overhang_mm: Int }
 
 pub data TooTall { carton: Text, top_mm: Int, max_height_mm: Int }
+
+pub data TooClose {
+  carton: Text,
+  goods: Text,
+  others: List<Text>,
+  other_goods: Text,
+  min_gap_mm: Int,
+}
+
+pub data Above { carton: Text, goods: Text, others: List<Text>, other_goods: Text }
 
 // The whole load is too far toward one side, and this carton pulls it that way the hardest.
 pub data OffCenter { carton: Text, side: Side, off_center_mm: Int, max_off_center_mm: Int }

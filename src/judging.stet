@@ -4,12 +4,13 @@ import ./faults { Crushed, Fault, Overhang, Side, Tipping, TooTall, Unsupported 
 import ./geometry { Rect }
 import ./loads { Loads, pass_down }
 import ./plan { Carton, Pallet, Plan, Rules }
+import ./separation { separation_faults }
 import ./stack { Stack }
 import ./tipping { find_tipping }
 
 pub data Judgment { stack: Stack, loads: Loads, faults: List<Fault> }
 
-// Finds every fault. Those of single cartons come first, from the bottom of the stack up.
+// Finds every fault. They're listed from the bottom of the stack up, and then the pallet's balance.
 pub fn judge(plan: Plan, rules: Rules) -> Judgment {
   stack = Stack(plan, rules.contact_gap_mm)
   loads = pass_down(stack)
@@ -21,6 +22,7 @@ pub fn judge(plan: Plan, rules: Rules) -> Judgment {
     if tips[at] { faults.push(:tipping(Tipping { carton: carton.id })) }
     if overhang_fault(carton, plan.pallet, rules) is some(fault) { faults.push(fault) }
     if height_fault(carton, rules) is some(fault) { faults.push(fault) }
+    faults.append(separation_faults(carton, stack.cartons, rules))
   }
 
   faults.append(balance_faults(stack.cartons, plan.pallet, rules.max_off_center_mm))

@@ -1,0 +1,64 @@
+// Finds forbidden neighbors: goods that are too close together, or one above the other.
+import ./faults { Above, Fault, TooClose }
+import ./plan { Carton, KeepApart, NeverAbove, Rules }
+
+// Returns a fault for each rule about this carton's goods that it breaks. `cartons` may include it.
+pub fn separation_faults(carton: Carton, cartons: [Carton], rules: Rules) -> List<Fault> {
+  var faults = List<Fault>()
+  for rule in rules.keep_apart {
+    if carton.goods != rule.goods { continue }
+    others = ids_of(cartons, other => is_too_close(carton, other, rule, rules.contact_gap_mm))
+    if others.is_empty() { continue }
+    faults.push(:too_close(TooClose {
+      carton: carton.id,
+      goods: rule.goods,
+      others,
+      other_goods: rule.from,
+      min_gap_mm: rule.min_gap_mm,
+    }))
+  }
+
+  for rule in rules.never_above {
+    if carton.goods != rule.goods { continue }
+    others = ids_of(cartons, other => is_wrongly_above(carton, other, rule))
+    if others.is_empty() { continue }
+    faults.push(:above(Above {
+      carton: carton.id,
+      goods: rule.goods,
+      others,
+      other_goods: rule.over,
+    }))
+  }
+
+  faults
+}
+
+// The gap is the shortest straight line between the two, whatever is in between.
+fn is_too_close(carton: Carton, other: Carton, rule: KeepApart, contact_gap_mm: Int) -> Bool {
+  if carton.goods != rule.goods or other.goods != rule.from or carton.id == other.id {
+    return false
+  }
+
+  a = carton.block()
+  b = other.block()
+  dx = a.x.gap_to(b.x)
+  dy = a.y.gap_to(b.y)
+
+  // One carton may rest on another across the contact gap, and then they touch.
+  dz = if a.z.gap_to(b.z) <= contact_gap_mm { 0 } else { a.z.gap_to(b.z) }
+  dx * dx + dy * dy + dz * dz < rule.min_gap_mm * rule.min_gap_mm
+}
+
+// A leak runs down through every layer, so the distance doesn't matter.
+fn is_wrongly_above(carton: Carton, other: Carton, rule: NeverAbove) -> Bool {
+  carton.block().is_above(other.block()) and carton.goods == rule.goods and other.goods == rule.over
+}
+
+fn ids_of(cartons: [Carton], is_wanted: fn(Carton) -> Bool) -> List<Text> {
+  var ids = List<Text>()
+  for carton in cartons {
+    if is_wanted(carton) { ids.push(carton.id) }
+  }
+
+  ids
+}
