@@ -1,0 +1,85 @@
+// These run the real main on a simulated machine.
+import server/scenarios { CommandResult, run_command, start_command, write_file }
+
+const rules: Str = embed "../examples/rules.json"
+const sound: Str = embed "../examples/sound.json"
+const crushed: Str = embed "../examples/crushed.json"
+
+fn with_tool(scene: fn()) {
+  scenarios.run(
+    main,
+    autostart: false,
+    files: [("rules", rules), ("sound", sound), ("crushed", crushed)],
+    scene,
+  )
+}
+
+fn refusal(message: Str) -> CommandResult {
+  CommandResult { exit_code: 2, stderr: "stack-check: {message}\n" }
+}
+
+test "a sound plan passes, from a file or from standard input" with scenarios {
+  with_tool(() => {
+    passed = CommandResult { stdout: "PASS: 6 cartons, 51.6 kg\n" }
+    expect run_command("--rules rules sound") == passed
+    expect run_command("--rules rules -", input: sound) == passed
+  })
+}
+
+test "a restack names the cartons at fault, and exits with 1" with scenarios {
+  with_tool(() => {
+    expect run_command("--rules rules crushed") == CommandResult {
+      exit_code: 1,
+      stdout: """
+        RESTACK: 6 cartons, 51.6 kg
+        - cereal is crushed under tomatoes: it carries 9.6 kg, limit 6 kg.
+
+        """,
+    }
+  })
+}
+
+test "--loads lists what each carton carries" with scenarios {
+  with_tool(() => {
+    lines = run_command("--rules rules sound --loads").stdout
+    expect lines.contains("\nbeans carries 6.4 kg of 90 kg, and bears on the pallet.\n")
+    expect lines.ends_with(
+      "\ntomatoes carries 0 kg of 80 kg, and bears on beans (6.4 kg) and soup (3.2 kg).\n"
+    )
+  })
+}
+
+test "--json prints the whole report" with scenarios {
+  with_tool(() => {
+    run = run_command("--rules rules crushed --json")
+    report = json.parse(run.stdout)
+    expect run.exit_code == 1 and report.at("verdict").text() == "restack"
+    expect report.at("faults").item(0).at("fault").text() == "crushed"
+    expect report.at("faults").item(0).at("load_g").int() == 9600
+    expect report.at("pallet_load_g").int() == 51_600
+  })
+}
+
+test "input that can't be judged gets a reason and no verdict" with scenarios {
+  with_tool(() => {
+    expect run_command("--rules rules missing") == refusal("\"missing\": no such file or folder")
+    expect run_command("--rules rules -", input: sound.replace("9600", "0"))
+      == refusal("in the plan: \"cartons[5].weight_g\": must be 1 to 1000000000")
+    expect run_command("--rules rules -", input: sound.replace("\"soup\"", "\"beans\""))
+      == refusal("two cartons have the id beans")
+    expect run_command("--rules rules -", input: sound.replace("soup", `a\nPASS`))
+      == refusal("in the plan: \"cartons[1].id\": must be printable, and not blank")
+
+    write_file("typo", rules.replace("never_above", "never_abov"))
+    expect run_command("--rules typo sound")
+      == refusal("in the rules: line 9: never_abov isn't allowed here. Did you mean never_above?")
+  })
+}
+
+test "lost output doesn't look like a pass" with scenarios {
+  with_tool(() => {
+    process = start_command("--rules rules sound")
+    process.close_output()
+    expect process.wait_for_exit(1m) == 3
+  })
+}

@@ -1,0 +1,53 @@
+// Puts a report into short lines for a picker.
+import ./faults { Fault }
+import ./stack_check { CartonLoad, Report }
+
+// The first line is the verdict, and then each fault has one.
+pub fn instructions(report: Report) -> List<Text> {
+  verdict = match report.verdict {
+    :pass => "PASS"
+    :restack => "RESTACK"
+  }
+
+  count = report.cartons.size.with_noun("carton", "cartons")
+  var lines: List<Text> = ["{verdict}: {count}, {kg(report.pallet_load_g)}"]
+  for fault in report.faults { lines.push("- {describe_fault(fault)}") }
+  lines
+}
+
+fn describe_fault(fault: Fault) -> Text {
+  match fault {
+    :crushed(f) => "{f.carton} is crushed under {listed(f.under)}: "
+      + "it carries {kg(f.load_g)}, limit {kg(f.max_load_g)}."
+    :unsupported(f) if f.held_mm2 == 0 => "{f.carton} isn't resting on anything."
+    // This rounds down, so that a share just short of the rule doesn't seem to meet it.
+    :unsupported(f) => "{f.carton} has {f.held_mm2 * 100 / f.base_mm2}% of its base supported, "
+      + "and needs {f.min_support_percent}%."
+    :tipping(f) => "{f.carton} would tip: its weight and load aren't over what it stands on."
+    :overhang(f) => "{f.carton} overhangs the {f.side.name} edge by {f.overhang_mm} mm, "
+      + "limit {f.max_overhang_mm} mm."
+    :too_tall(f) => "{f.carton} reaches {f.top_mm} mm high, limit {f.max_height_mm} mm."
+    :too_close(f) => "{f.carton} ({f.goods}) must be at least {f.min_gap_mm} mm "
+      + "from {listed(f.others)} ({f.other_goods})."
+    :above(f) => "{f.carton} ({f.goods}) must not be above {listed(f.others)} ({f.other_goods})."
+    :off_center(f) => "{f.carton} pulls the load to the {f.side.name}: "
+      + "it's {f.off_center_mm} mm off center, limit {f.max_off_center_mm} mm."
+  }
+}
+
+pub fn describe_load(load: CartonLoad) -> Text {
+  shares = load.rests_on.map(share => "{share.carton} ({kg(share.grams)})")
+  footing = if shares.is_empty() { "the pallet" } else { listed(shares) }
+  "{load.carton} carries {kg(load.load_g)} of {kg(load.max_load_g)}, and bears on {footing}."
+}
+
+// No gram is rounded away, or a load could look the same as the limit that it breaks.
+fn kg(grams: Int) -> Text {
+  exact = "{grams / 1000}.{(grams % 1000).zero_pad(3)}"
+  "{exact.without_trailing_zeros()} kg"
+}
+
+fn listed(names: [Text]) -> Text {
+  if names.size <= 1 { return names.join("") }
+  "{names[..names.size - 1].join(", ")} and {names[names.size - 1]}"
+}

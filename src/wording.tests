@@ -1,0 +1,40 @@
+import ./plan { Carton, KeepApart, NeverAbove, Rules }
+import ./samples { carton, lax_rules, plan_of }
+import ./stack_check { check }
+
+expect kg(0) == "0 kg" and kg(10_000) == "10 kg" and kg(1500) == "1.5 kg" and kg(7) == "0.007 kg"
+expect listed(["a"]) == "a" and listed(["a", "b", "c"]) == "a, b and c"
+
+fn fault_lines(cartons: [Carton], rules: Rules) -> List<Text> {
+  check(plan_of(cartons), rules).faults.map(fault => describe_fault(fault))
+}
+
+test "each kind of fault is one line that names its cartons" {
+  rules = Rules {
+    ..lax_rules(),
+    min_support_percent: 75,
+    max_overhang_mm: 10,
+    max_off_center_mm: 100,
+    max_height_mm: 1000,
+    keep_apart: [KeepApart { goods: "cleaning", from: "food", min_gap_mm: 50 }],
+    never_above: [NeverAbove { goods: "cleaning", over: "food" }],
+  }
+
+  cartons = [
+    carton("cereal", 0, 200, 0, max_load: 999),
+    carton("bleach", -201, 200, 200, goods: "cleaning"),
+    carton("towels", 800, 200, 900, goods: "paper"),
+  ]
+
+  expect fault_lines(cartons, rules) == [
+    "cereal is crushed under bleach: it carries 1 kg, limit 0.999 kg.",
+    "bleach has 49% of its base supported, and needs 75%.",
+    "bleach would tip: its weight and load aren't over what it stands on.",
+    "bleach overhangs the left edge by 201 mm, limit 10 mm.",
+    "bleach (cleaning) must be at least 50 mm from cereal (food).",
+    "bleach (cleaning) must not be above cereal (food).",
+    "towels isn't resting on anything.",
+    "towels reaches 1100 mm high, limit 1000 mm.",
+    "bleach pulls the load to the left: it's 201 mm off center, limit 100 mm.",
+  ]
+}
