@@ -1,0 +1,87 @@
+// Decides whether one move fixes a plan. The search for a move only proposes, and this has the last
+// word.
+import ./geometry { Block }
+import ./judging { Judgment, judge }
+import ./plan { Carton, Distance, Offset, Plan, Rules }
+
+// Takes one carton out and puts it down, still upright, with its front left bottom corner here.
+pub data Move {
+  carton: Text,
+  x_mm: Offset,
+  y_mm: Offset,
+  z_mm: Distance,
+  // A quarter turn swaps its width and depth.
+  is_turned: Bool = false,
+}
+
+pub fn Move.place(self, carton: Carton) -> Carton {
+  Carton {
+    ..carton,
+    x_mm: @x_mm,
+    y_mm: @y_mm,
+    z_mm: @z_mm,
+    width_mm: if @is_turned { carton.depth_mm } else { carton.width_mm },
+    depth_mm: if @is_turned { carton.width_mm } else { carton.depth_mm },
+  }
+}
+
+pub fn Move.applied_to(self, plan: Plan) -> Plan {
+  cartons = plan.cartons.map(carton => if carton.id == @carton { @place(carton) } else { carton })
+  Plan { pallet: plan.pallet, cartons }
+}
+
+// Whether a picker can make the move safely, and the plan then passes.
+pub fn is_fix(move: Move, plan: Plan, rules: Rules) -> Bool {
+  carton = plan.cartons.first_where(each => each.id == move.carton) else return false
+  after = move.applied_to(plan)
+  if not judge(after, rules).faults.is_empty() or after.problem(rules) is not none { return false }
+
+  rest = without(plan, carton.id)
+  is_reachable(carton.block(), rest.cartons)
+    and is_reachable(move.place(carton).block(), rest.cartons)
+    and is_safe_to_lift(carton.id, judge(plan, rules), judge(rest, rules))
+}
+
+pub fn without(plan: Plan, id: Str) -> Plan {
+  Plan { pallet: plan.pallet, cartons: plan.cartons.filter(carton => carton.id != id) }
+}
+
+// Whether there's a straight way in to the block, from above or from one of the four sides.
+pub fn is_reachable(block: Block, others: [Carton]) -> Bool {
+  var above = false, left = false, right = false, front = false, back = false
+  for carton in others {
+    other = carton.block()
+    if other.is_above(block) { above = true }
+    if not other.z.overlaps(block.z) { continue }
+    if other.y.overlaps(block.y) {
+      if other.x.from < block.x.from { left = true } else { right = true }
+    }
+
+    if other.x.overlaps(block.x) {
+      if other.y.from < block.y.from { front = true } else { back = true }
+    }
+  }
+
+  not (above and left and right and front and back)
+}
+
+// Whether the rest of the stack stands while a carton is out of it. Cartons that were already in
+// danger may stay so, unless it was helping to hold them up.
+pub fn is_safe_to_lift(id: Str, before: Judgment, rest: Judgment) -> Bool {
+  held = held_up_by(id, before)
+  rest.faults.all(fault => match fault {
+    :crushed(now) => before.faults.any(was => was is :crushed(f) and f.carton == now.carton)
+    :unsupported(now) => not held.has(now.carton) and before.faults.has(fault)
+    :tipping(now) => not held.has(now.carton) and before.faults.has(fault)
+    :overhang(_) | :too_tall(_) | :too_close(_) | :above(_) | :off_center(_) => true
+  })
+}
+
+// Returns the ids of the cartons that rest on this one.
+pub fn held_up_by(id: Str, judgment: Judgment) -> List<Text> {
+  stack = judgment.stack
+  at = stack.cartons.find_where(carton => carton.id == id) else return []
+  stack.resting_on(at)
+    .filter(upper => not stack.footings[upper].is_floating)
+    .map(upper => stack.cartons[upper].id)
+}

@@ -1,0 +1,77 @@
+import ./samples { carton, lax_rules, plan_of }
+
+fn to(id: Str, x_mm: Int, y_mm: Int, z_mm: Int) -> Move { Move { carton: id, x_mm, y_mm, z_mm } }
+
+fn firm_rules() -> Rules {
+  Rules { ..lax_rules(), min_support_percent: 60, max_overhang_mm: 0 }
+}
+
+test "a move changes one carton's place, and a turn swaps its sides" {
+  before = plan_of([carton("a", 0, 0, 0), carton("b", 400, 0, 0, width: 100)])
+  expect Move { ..to("b", 1, 2, 200), is_turned: true }.applied_to(before)
+    == plan_of([carton("a", 0, 0, 0), carton("b", 1, 2, 200, depth: 100)])
+}
+
+test "a fix leaves no fault, and puts the carton in free space" {
+  crushed = plan_of([carton("cereal", 0, 0, 0, max_load: 0), carton("cans", 0, 0, 200)])
+  expect is_fix(to("cans", 400, 0, 0), crushed, firm_rules())
+  expect not is_fix(
+    each(
+      to("cans", 399, 0, 0),
+      to("cans", 801, 0, 0),
+      to("cans", 400, 0, 1),
+      to("cereal", 400, 0, 0),
+      to("nobody", 400, 0, 0),
+    ),
+    crushed,
+    firm_rules(),
+  )
+}
+
+test "a carton that holds another up isn't taken out, even to be put back under it" {
+  column = plan_of([carton("low", each(-10, -300), 0, 0), carton("high", 0, 0, 200)])
+  expect judge(to("low", 0, 0, 0).applied_to(column), firm_rules()).faults == []
+  expect not is_fix(to("low", 0, 0, 0), column, firm_rules())
+}
+
+fn bridge(post_max_load: Int) -> Plan {
+  plan_of([
+    carton("left", 0, 0, 0, max_load: post_max_load),
+    carton("cereal", 400, 0, 0, width: 200, max_load: 0),
+    carton("right", 600, 0, 0),
+    carton("bridge", 0, 0, 200, width: 1000),
+  ])
+}
+
+test "a carton comes out from under a bridge that stands without it" {
+  expect is_fix(to("cereal", 0, 400, 0), bridge(500), firm_rules())
+  expect not is_fix(to("cereal", 0, 400, 0), bridge(499), firm_rules())
+  expect not is_fix(to("cereal", 0, 400, 0), bridge(500), Rules {
+    ..firm_rules(),
+    min_support_percent: 81,
+  })
+}
+
+test "a counterweight isn't lifted off a carton that would then tip" {
+  seesaw = plan_of([
+    carton("base", 0, 0, 0),
+    carton("shelf", 250, 0, 200),
+    carton("weight", 250, 0, 400, width: 100, height: 500, weight: 9000),
+  ])
+
+  expect not is_safe_to_lift(
+    "weight",
+    judge(seesaw, lax_rules()),
+    judge(without(seesaw, "weight"), lax_rules()),
+  )
+}
+
+test "a place is out of reach only if it's closed in on all five sides" {
+  middle = carton("middle", 400, 400, 0).block()
+  var walls = [(0, 400, 0), (800, 400, 0), (400, 0, 0), (400, 800, 0), (400, 400, 900)].map(
+    ((x, y, z)) => carton("wall", x, y, z)
+  )
+  expect not is_reachable(middle, walls)
+  _ = walls.remove(each(0..5))
+  expect is_reachable(middle, walls)
+}
