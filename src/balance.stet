@@ -20,7 +20,7 @@ pub fn Lean.plus(self, carton: Carton, pallet: Pallet) -> Lean {
 }
 
 // Returns how far the center of weight is toward this side, rounded up, if that's too far.
-pub fn Lean.excess_mm(self, side: Side, max_off_center_mm: Int) -> Int? {
+fn Lean.excess_mm(self, side: Side, max_off_center_mm: Int) -> Int? {
   toward = match side {
     :left => -@right
     :right => @right
@@ -31,6 +31,10 @@ pub fn Lean.excess_mm(self, side: Side, max_off_center_mm: Int) -> Int? {
   per_mm = i128(@grams) * 2
   if toward <= per_mm * max_off_center_mm { return none }
   Int((toward + per_mm - 1) / per_mm)
+}
+
+pub fn Lean.is_within(self, one: Side, other: Side, max_off_center_mm: Int) -> Bool {
+  @excess_mm(one, max_off_center_mm) is none and @excess_mm(other, max_off_center_mm) is none
 }
 
 // The unit is grams times half millimeters, since a carton's center can be between two whole ones.

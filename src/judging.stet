@@ -42,10 +42,14 @@ fn crush_fault(stack: Stack, loads: Loads, at: Size) -> Fault? {
 }
 
 // A carton that nothing holds up is at fault even if the rules ask for 0%.
-pub fn support_fault(carton: Carton, patches: [Rect], rules: Rules) -> Fault? {
+pub fn is_held_enough(held_mm2: Int, base_mm2: Int, rules: Rules) -> Bool {
+  held_mm2 > 0 and held_mm2 * 100 >= base_mm2 * rules.min_support_percent
+}
+
+fn support_fault(carton: Carton, patches: [Rect], rules: Rules) -> Fault? {
   held_mm2 = patches.sum(patch => patch.area())
   base_mm2 = carton.width_mm * carton.depth_mm
-  if held_mm2 > 0 and held_mm2 * 100 >= base_mm2 * rules.min_support_percent { return none }
+  if is_held_enough(held_mm2, base_mm2, rules) { return none }
 
   :unsupported(Unsupported {
     carton: carton.id,

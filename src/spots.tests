@@ -1,0 +1,47 @@
+import ./samples { carton, lax_rules, plan_of }
+
+fn firm_rules() -> Rules {
+  Rules { ..lax_rules(), min_support_percent: 100, max_overhang_mm: 0 }
+}
+
+fn places(
+  moved: Carton,
+  rest: Plan,
+  rules: Rules,
+  must_bear: Bool = false,
+) -> List<(Int, Int, Int)> {
+  find_spots(moved, rest, rules, must_bear)
+    .map(spot => (spot.move.x_mm, spot.move.y_mm, spot.move.z_mm))
+}
+
+test "places are on the grid, and flush with the pallet's edges" {
+  expect places(carton("a", 900, 0, 0), plan_of([], 425, 400), firm_rules())
+    == [(0, 0, 0), (10, 0, 0), (12, 0, 0), (20, 0, 0), (25, 0, 0)]
+}
+
+test "a slot that's off the grid is found, and so is the top of a carton" {
+  rest = plan_of([carton("a", 0, 0, 0, width: 333), carton("b", 733, 0, 0)], 1133, 400)
+  expect places(carton("c", 0, 0, 900), rest, firm_rules()) == [(333, 0, 0), (733, 0, 200)]
+  expect places(carton("c", 0, 0, 900), rest, Rules { ..firm_rules(), max_height_mm: 399 })
+    == [(333, 0, 0)]
+}
+
+test "a carton is turned if that's how it fits" {
+  spots = find_spots(carton("a", 0, 0, 0, depth: 200), plan_of([], 200, 400), firm_rules(), false)
+  expect spots == [
+    Spot {
+      move: Move { carton: "a", x_mm: 0, y_mm: 0, z_mm: 0, is_turned: true },
+      held_mm2: 80_000,
+    },
+  ]
+}
+
+test "only places that keep the pallet in balance are listed" {
+  expect places(carton("a", 0, 0, 0), plan_of([]), Rules { ..firm_rules(), max_off_center_mm: 0 })
+    == [(400, 200, 0)]
+}
+
+test "a prop has to be under a carton" {
+  rest = plan_of([carton("air", 790, 0, 200, width: 10)], 800, 400)
+  expect places(carton("a", 0, 0, 0), rest, firm_rules(), must_bear: true) == [(400, 0, 0)]
+}
