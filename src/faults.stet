@@ -39,3 +39,17 @@ pub data Above { carton: Text, goods: Text, others: List<Text>, other_goods: Tex
 
 // The whole load is too far toward one side, and this carton pulls it that way the hardest.
 pub data OffCenter { carton: Text, side: Side, off_center_mm: Int, max_off_center_mm: Int }
+
+// Returns the ids of all the cartons that the fault names.
+pub fn Fault.cartons(self) -> List<Text> {
+  match self {
+    :crushed(f) => [f.carton] + f.under
+    :unsupported(f) => [f.carton]
+    :tipping(f) => [f.carton]
+    :overhang(f) => [f.carton]
+    :too_tall(f) => [f.carton]
+    :too_close(f) => [f.carton] + f.others
+    :above(f) => [f.carton] + f.others
+    :off_center(f) => [f.carton]
+  }
+}

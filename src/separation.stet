@@ -33,6 +33,15 @@ pub fn separation_faults(carton: Carton, cartons: [Carton], rules: Rules) -> Lis
   faults
 }
 
+// Whether these two cartons break no rule between them, in either direction.
+pub fn may_be_neighbors(a: Carton, b: Carton, rules: Rules) -> Bool {
+  gap = rules.contact_gap_mm
+  not rules.keep_apart.any(rule => is_too_close(a, b, rule, gap) or is_too_close(b, a, rule, gap))
+    and not rules.never_above.any(
+      rule => is_wrongly_above(a, b, rule) or is_wrongly_above(b, a, rule)
+    )
+}
+
 // The gap is the shortest straight line between the two, whatever is in between.
 fn is_too_close(carton: Carton, other: Carton, rule: KeepApart, contact_gap_mm: Int) -> Bool {
   if carton.goods != rule.goods or other.goods != rule.from or carton.id == other.id {

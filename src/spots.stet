@@ -10,7 +10,7 @@ import ./plan { Carton, Distance, Offset, Plan, Rules }
 const grid_mm = 10
 const max_grid_steps = 300
 
-pub data Spot { move: Move, held_mm2: Int }
+pub data Spot { move: Move, held_mm2: Int, is_under_carton: Bool }
 
 // What matters to a carton whose base is at one height.
 data Level {
@@ -59,9 +59,10 @@ pub fn find_spots(carton: Carton, rest: Plan, rules: Rules, must_bear: Bool) -> 
         row = level.across(x)
         for y_mm in ys {
           base = Rect { x, y: Span { from: y_mm, to: y_mm + placed.depth_mm } }
-          held_mm2 = row.held_mm2(base, z_mm, must_bear) else continue
-          if is_held_enough(held_mm2, base.area(), rules) {
-            spots.push(Spot { move: Move { ..start, x_mm, y_mm }, held_mm2 })
+          held_mm2 = row.held_mm2(base, z_mm) else continue
+          is_under_carton = row.roofs.any(block => block.y.overlaps(base.y))
+          if is_held_enough(held_mm2, base.area(), rules) and (is_under_carton or not must_bear) {
+            spots.push(Spot { move: Move { ..start, x_mm, y_mm }, held_mm2, is_under_carton })
           }
         }
       }
@@ -127,10 +128,9 @@ fn Level.across(self, x: Span) -> Level {
 
 // Returns how much of a base would be held up, or none if a carton can't be put down there. The
 // level has to have been narrowed to the base by `across`.
-fn Level.held_mm2(self, base: Rect, z_mm: Int, must_bear: Bool) -> Int? {
+fn Level.held_mm2(self, base: Rect, z_mm: Int) -> Int? {
   // A carton that's put down touches something, though its other floors may be a little lower.
   if not @floors.any(block => block.z.to == z_mm and block.y.overlaps(base.y)) { return none }
   if @walls.any(block => block.y.overlaps(base.y)) { return none }
-  if must_bear and not @roofs.any(block => block.y.overlaps(base.y)) { return none }
   @floors.sum(block => base.shared_with(block.footprint())?.area() else 0)
 }

@@ -1,0 +1,99 @@
+// Looks for a single move that fixes a plan. Most of this is quick ways to rule moves out, since
+// judging the whole plan for each one would be too slow.
+import ./faults { Fault }
+import ./judging { Judgment, judge }
+import ./loads { pass_down }
+import ./moves { Move, is_fix, is_reachable, is_safe_to_lift, without }
+import ./plan { Carton, Plan, Rules }
+import ./separation { may_be_neighbors }
+import ./spots { Spot, find_spots }
+import ./stack { Stack }
+import ./tipping { find_tipping }
+
+pub fn find_fix(plan: Plan, rules: Rules, judgment: Judgment) -> Move? {
+  claim if result is some(move) { is_fix(move, plan, rules) }
+
+  for carton in cartons_to_try(judgment) {
+    if find_fix_by(carton, plan, rules, judgment) is some(move) { return move }
+  }
+
+  none
+}
+
+// The easiest for the picker come first: those with nothing above them, then those that a fault
+// names, and then the lightest.
+fn cartons_to_try(judgment: Judgment) -> List<Carton> {
+  cartons = judgment.stack.cartons
+  var ranked = cartons
+    .filter(carton => judgment.faults.all(fault => could_cure(carton, fault)))
+    .map(carton => {
+      is_covered = cartons.any(other => other.block().is_above(carton.block()))
+      is_named = judgment.faults.any(fault => fault.cartons().has(carton.id))
+      ((is_covered, not is_named, carton.weight_g), carton)
+    })
+
+  ranked.sort_by(((rank, _)) => rank)
+  ranked.map(((_, carton)) => carton)
+}
+
+// Any carton can take load off another or prop it up, but the other faults stay unless one of their
+// own cartons moves.
+fn could_cure(carton: Carton, fault: Fault) -> Bool {
+  match fault {
+    :crushed(_) | :unsupported(_) | :tipping(_) | :off_center(_) => true
+    :overhang(f) => f.carton == carton.id
+    :too_tall(f) => f.carton == carton.id
+    :too_close(f) => f.carton == carton.id or f.others == [carton.id]
+    :above(f) => f.carton == carton.id or f.others == [carton.id]
+  }
+}
+
+fn find_fix_by(carton: Carton, plan: Plan, rules: Rules, judgment: Judgment) -> Move? {
+  claim if result is some(move) { is_fix(move, plan, rules) }
+
+  rest = without(plan, carton.id)
+  if not is_reachable(carton.block(), rest.cartons) { return none }
+  left = judge(rest, rules)
+  if not is_safe_to_lift(carton.id, judgment, left) { return none }
+
+  // If a carton is still in danger with this one out, then this one has to go in as a prop.
+  must_bear = left.faults.any(fault => fault is :crushed(_) | :unsupported(_) | :tipping(_))
+  var spots = find_spots(carton, rest, rules, must_bear), stack = left.stack
+  spots.sort_by(spot => rank(spot, carton))
+
+  for spot in spots {
+    placed = spot.move.place(carton)
+    if not rest.cartons.all(other => may_be_neighbors(placed, other, rules)) { continue }
+    if not is_reachable(placed.block(), rest.cartons) { continue }
+    if not spot.is_under_carton and not can_take(edit stack, placed, rules) { continue }
+    if is_fix(spot.move, plan, rules) { return spot.move }
+  }
+
+  none
+}
+
+// The best supported place comes first, then one that needs no turn, and then the nearest.
+fn rank(spot: Spot, carton: Carton) -> (Int, Bool, Int, Int, Int, Int) {
+  move = spot.move
+  distance = (move.x_mm - carton.x_mm).abs()
+    + (move.y_mm - carton.y_mm).abs()
+    + (move.z_mm - carton.z_mm).abs()
+  (-spot.held_mm2, move.is_turned, distance, move.z_mm, move.y_mm, move.x_mm)
+}
+
+// Whether nothing is crushed or tips with this carton on top. The stack is left as it was.
+fn can_take(edit stack: Stack, carton: Carton, rules: Rules) -> Bool {
+  stack.put_on_top(carton, rules.contact_gap_mm)
+  stands = is_standing(stack)
+  stack.take_last()
+  stands
+}
+
+fn is_standing(stack: Stack) -> Bool {
+  loads = pass_down(stack)
+  for at, carton in stack.cartons {
+    if loads.on_top[at] > carton.max_load_g { return false }
+  }
+
+  not find_tipping(stack, loads).has(true)
+}

@@ -1,0 +1,77 @@
+import ./plan { KeepApart, NeverAbove }
+import ./samples { carton, lax_rules, plan_of }
+
+fn firm_rules() -> Rules {
+  Rules {
+    ..lax_rules(),
+    min_support_percent: 75,
+    max_overhang_mm: 0,
+    keep_apart: [KeepApart { goods: "cleaning", from: "food", min_gap_mm: 100 }],
+    never_above: [NeverAbove { goods: "cleaning", over: "food" }],
+  }
+}
+
+fn fix_for(plan: Plan, rules: Rules = firm_rules()) -> Move? {
+  find_fix(plan, rules, judge(plan, rules))
+}
+
+fn to(id: Str, x_mm: Int, y_mm: Int, z_mm: Int) -> Move { Move { carton: id, x_mm, y_mm, z_mm } }
+
+test "the cans come off the cereal" {
+  plan = plan_of([carton("cereal", 0, 0, 0, max_load: 999), carton("cans", 0, 0, 200)])
+  expect fix_for(plan) == to("cans", 400, 0, 0)
+}
+
+test "a carton that sticks out is pushed back in" {
+  expect fix_for(plan_of([carton("a", 813, 7, 0)])) == to("a", 800, 7, 0)
+}
+
+test "the lighter of two forbidden neighbors moves away" {
+  plan = plan_of([
+    carton("cereal", 400, 0, 0),
+    carton("bleach", 0, 0, 0, weight: 9000, goods: "cleaning"),
+  ])
+  expect fix_for(plan) == to("cereal", 500, 0, 0)
+}
+
+test "a lopsided load is brought back to the middle" {
+  plan = plan_of([carton("cans", 0, 200, 0)])
+  expect fix_for(plan, Rules { ..firm_rules(), max_off_center_mm: 100 }) == to("cans", 300, 200, 0)
+}
+
+test "a weight is shared between two cartons that couldn't take it alone" {
+  plan = plan_of(
+    [
+      carton("a", 0, 0, 0, max_load: 300),
+      carton("b", 400, 0, 0, max_load: 700),
+      carton("cans", 0, 0, 200),
+    ],
+    800,
+    400,
+  )
+
+  expect fix_for(plan) == to("cans", 280, 0, 200)
+}
+
+test "a carton that isn't at fault is used as a prop" {
+  plan = plan_of(
+    [
+      carton("post", 0, 0, 0),
+      carton("shelf", 0, 0, 200, width: 700),
+      carton("load", 0, 0, 400),
+      carton("spare", 800, 0, 0),
+    ],
+    1200,
+    400,
+  )
+
+  expect fix_for(plan) == to("spare", 570, 0, 0)
+}
+
+test "no move is suggested that would drop another carton" {
+  expect fix_for(plan_of([carton("low", -10, 0, 0), carton("high", 0, 0, 200)])) is none
+}
+
+test "no move is suggested if it takes two" {
+  expect fix_for(plan_of([carton("a", -10, 0, 0), carton("b", 810, 0, 0)])) is none
+}
