@@ -33,6 +33,7 @@ test "a restack names the cartons at fault, and exits with 1" with scenarios {
       stdout: """
         RESTACK: 6 cartons, 51.6 kg
         - cereal is crushed under tomatoes: it carries 9.6 kg, limit 6 kg.
+        Fix: move tomatoes onto beans, flush with the left edge and flush with the front edge of the pallet.
 
         """,
     }
@@ -56,6 +57,7 @@ test "--json prints the whole report" with scenarios {
     expect run.exit_code == 1 and report.at("verdict").text() == "restack"
     expect report.at("faults").item(0).at("fault").text() == "crushed"
     expect report.at("faults").item(0).at("load_g").int() == 9600
+    expect report.at("fix").at("move").at("z_mm").int() == 200
     expect report.at("pallet_load_g").int() == 51_600
   })
 }

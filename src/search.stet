@@ -72,13 +72,14 @@ fn find_fix_by(carton: Carton, plan: Plan, rules: Rules, judgment: Judgment) -> 
   none
 }
 
-// The best supported place comes first, then one that needs no turn, and then the nearest.
-fn rank(spot: Spot, carton: Carton) -> (Int, Bool, Int, Int, Int, Int) {
+// The best supported place comes first, then the one on the fewest cartons, then one that needs no
+// turn, and then the nearest. By distance alone, a crushing carton would only be slid partly off.
+fn rank(spot: Spot, carton: Carton) -> (Int, Int, Bool, Int, Int, Int, Int) {
   move = spot.move
   distance = (move.x_mm - carton.x_mm).abs()
     + (move.y_mm - carton.y_mm).abs()
     + (move.z_mm - carton.z_mm).abs()
-  (-spot.held_mm2, move.is_turned, distance, move.z_mm, move.y_mm, move.x_mm)
+  (-spot.held_mm2, spot.floor_count, move.is_turned, distance, move.z_mm, move.y_mm, move.x_mm)
 }
 
 // Whether nothing is crushed or tips with this carton on top. The stack is left as it was.

@@ -10,7 +10,7 @@ import ./plan { Carton, Distance, Offset, Plan, Rules }
 const grid_mm = 10
 const max_grid_steps = 300
 
-pub data Spot { move: Move, held_mm2: Int, is_under_carton: Bool }
+pub data Spot { move: Move, held_mm2: Int, floor_count: Size, is_under_carton: Bool }
 
 // What matters to a carton whose base is at one height.
 data Level {
@@ -62,7 +62,13 @@ pub fn find_spots(carton: Carton, rest: Plan, rules: Rules, must_bear: Bool) -> 
           held_mm2 = row.held_mm2(base, z_mm) else continue
           is_under_carton = row.roofs.any(block => block.y.overlaps(base.y))
           if is_held_enough(held_mm2, base.area(), rules) and (is_under_carton or not must_bear) {
-            spots.push(Spot { move: Move { ..start, x_mm, y_mm }, held_mm2, is_under_carton })
+            floor_count = row.floors.count(block => block.y.overlaps(base.y))
+            spots.push(Spot {
+              move: Move { ..start, x_mm, y_mm },
+              held_mm2,
+              floor_count,
+              is_under_carton,
+            })
           }
         }
       }

@@ -32,6 +32,7 @@ test "a carton is turned if that's how it fits" {
     Spot {
       move: Move { carton: "a", x_mm: 0, y_mm: 0, z_mm: 0, is_turned: true },
       held_mm2: 80_000,
+      floor_count: 1,
       is_under_carton: false,
     },
   ]

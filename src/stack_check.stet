@@ -2,17 +2,24 @@
 import json { Json }
 import ./faults { Fault }
 import ./judging { Judgment, judge }
+import ./moves { Move, held_up_by }
 import ./plan { Invalid, Plan, Rules }
+import ./search { find_fix }
 
 pub type Verdict = pass | restack
 
 pub data Report {
   verdict: Verdict,
   faults: List<Fault>,
+  // A single move after which the plan passes, if one was found.
+  fix: Fix?,
   pallet_load_g: Int,
   // From the bottom of the stack up.
   cartons: List<CartonLoad>,
 }
+
+// A move, with the cartons that a picker finds its two ends by. `onto` is empty for the deck.
+pub data Fix { move: Move, from_under: List<Text>, onto: List<Text>, under: List<Text> }
 
 // `rests_on` is empty for a carton whose weight goes straight to the pallet.
 pub data CartonLoad { carton: Text, load_g: Int, max_load_g: Int, rests_on: List<Share> }
@@ -25,11 +32,25 @@ pub fn check(plan: Plan, rules: Rules) -> Report fails Invalid {
   if plan.problem(rules) is some(problem) { fail problem }
 
   judgment = judge(plan, rules)
+  passes = judgment.faults.is_empty()
+  move = if passes { none } else { find_fix(plan, rules, judgment) }
   Report {
-    verdict: if judgment.faults.is_empty() { :pass } else { :restack },
+    verdict: if passes { :pass } else { :restack },
     faults: judgment.faults,
+    fix: move.map(found => with_landmarks(found, judgment, judge(found.applied_to(plan), rules))),
     pallet_load_g: judgment.loads.on_pallet,
     cartons: List.filled_by(judgment.stack.cartons.size, at => carton_load(judgment, at)),
+  }
+}
+
+fn with_landmarks(move: Move, before: Judgment, after: Judgment) -> Fix {
+  at = after.stack.cartons.find_where(carton => carton.id == move.carton)
+    else panic("a move keeps its carton")
+  Fix {
+    move,
+    from_under: held_up_by(move.carton, before),
+    onto: carton_load(after, at).rests_on.map(share => share.carton),
+    under: held_up_by(move.carton, after),
   }
 }
 

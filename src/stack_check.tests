@@ -5,6 +5,7 @@ test "a sound plan passes, with what each carton carries and rests on" {
   expect check(bridge, lax_rules()) == Report {
     verdict: :pass,
     faults: [],
+    fix: none,
     pallet_load_g: 3000,
     cartons: [
       CartonLoad { carton: "a", load_g: 750, max_load_g: 1_000_000, rests_on: [] },

@@ -1,8 +1,8 @@
 // Puts a report into short lines for a picker.
 import ./faults { Fault }
-import ./stack_check { CartonLoad, Report }
+import ./stack_check { CartonLoad, Fix, Report }
 
-// The first line is the verdict, and then each fault has one.
+// The first line is the verdict. A restack has one more for each fault, and then one for the fix.
 pub fn instructions(report: Report) -> List<Text> {
   verdict = match report.verdict {
     :pass => "PASS"
@@ -12,7 +12,28 @@ pub fn instructions(report: Report) -> List<Text> {
   count = report.cartons.size.with_noun("carton", "cartons")
   var lines: List<Text> = ["{verdict}: {count}, {kg(report.pallet_load_g)}"]
   for fault in report.faults { lines.push("- {describe_fault(fault)}") }
+  if report.fix is some(fix) {
+    lines.push("Fix: {describe_fix(fix)}")
+  } else if report.verdict is :restack {
+    lines.push("No single move was found that fixes this. Rebuild around the cartons named above.")
+  }
+
   lines
+}
+
+fn describe_fix(fix: Fix) -> Text {
+  move = fix.move
+  var text = "move {move.carton}"
+  if not fix.from_under.is_empty() { text.add(" from under {listed(fix.from_under)}") }
+  text.add(if fix.onto.is_empty() { " onto the deck" } else { " onto {listed(fix.onto)}" })
+  if not fix.under.is_empty() { text.add(", under {listed(fix.under)}") }
+  if move.is_turned { text.add(", turned a quarter turn") }
+  "{text}, {from_edge(move.x_mm, "left")} and {from_edge(move.y_mm, "front")} of the pallet."
+}
+
+fn from_edge(mm: Int, side: Str) -> Text {
+  if mm == 0 { return "flush with the {side} edge" }
+  if mm > 0 { "{mm} mm in from the {side} edge" } else { "{-mm} mm past the {side} edge" }
 }
 
 fn describe_fault(fault: Fault) -> Text {

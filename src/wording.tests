@@ -1,4 +1,4 @@
-import ./plan { Carton, KeepApart, NeverAbove, Rules }
+import ./plan { Carton, KeepApart, NeverAbove, Plan, Rules }
 import ./samples { carton, lax_rules, plan_of }
 import ./stack_check { check }
 
@@ -37,4 +37,44 @@ test "each kind of fault is one line that names its cartons" {
     "towels reaches 1100 mm high, limit 1000 mm.",
     "bleach pulls the load to the left: it's 201 mm off center, limit 100 mm.",
   ]
+}
+
+fn last_line(plan: Plan) -> Text {
+  lines =
+    instructions(check(plan, Rules { ..lax_rules(), min_support_percent: 75, max_overhang_mm: 10 }))
+  lines[lines.size - 1]
+}
+
+test "a fix says which carton goes where" {
+  expect last_line(plan_of([carton("a", -20, 0, 0, depth: 200)], 200, 400))
+    == "Fix: move a onto the deck, turned a quarter turn, flush with the left edge and flush with the front edge of the pallet."
+
+  expect last_line(plan_of([carton("a", -20, 5, 0, width: 420, depth: 300)], 400, 305))
+    == "Fix: move a onto the deck, 10 mm past the left edge and 5 mm in from the front edge of the pallet."
+}
+
+test "a fix says which cartons the moved one is under" {
+  cartons = [
+    carton("left", 0, 0, 0),
+    carton("cereal", 400, 0, 0, width: 200, max_load: 0),
+    carton("right", 600, 0, 0),
+    carton("bridge", 0, 0, 200, width: 1000, max_load: 0),
+  ]
+
+  expect last_line(plan_of(cartons, 1200, 400))
+    == "Fix: move cereal from under bridge onto the deck, 1000 mm in from the left edge and flush with the front edge of the pallet."
+
+  shelf = [
+    carton("post", 0, 0, 0),
+    carton("shelf", 0, 0, 200, width: 700),
+    carton("load", 0, 0, 400),
+    carton("spare", 800, 0, 0),
+  ]
+  expect last_line(plan_of(shelf, 1200, 400))
+    .starts_with("Fix: move spare onto the deck, under shelf, 570 mm")
+}
+
+test "a restack with no fix says so" {
+  expect last_line(plan_of([carton("a", -20, 0, 0), carton("b", 820, 0, 0)]))
+    == "No single move was found that fixes this. Rebuild around the cartons named above."
 }
