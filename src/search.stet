@@ -1,14 +1,13 @@
 // Looks for a single move that fixes a plan. Most of this is quick ways to rule moves out, since
 // judging the whole plan for each one would be too slow.
 import ./faults { Fault }
+import ./forecast { Forecast }
 import ./judging { Judgment, judge }
-import ./loads { pass_down }
 import ./moves { Move, is_fix, is_reachable, is_safe_to_lift, without }
 import ./plan { Carton, Plan, Rules }
 import ./separation { may_be_neighbors }
 import ./spots { Spot, find_spots }
-import ./stack { Stack }
-import ./tipping { find_tipping }
+import ./tipping { tips_unloaded }
 
 pub fn find_fix(plan: Plan, rules: Rules, judgment: Judgment) -> Move? {
   claim if result is some(move) { is_fix(move, plan, rules) }
@@ -56,16 +55,19 @@ fn find_fix_by(carton: Carton, plan: Plan, rules: Rules, judgment: Judgment) -> 
   left = judge(rest, rules)
   if not is_safe_to_lift(carton.id, judgment, left) { return none }
 
-  // If a carton is still in danger with this one out, then this one has to go in as a prop.
-  must_bear = left.faults.any(fault => fault is :crushed(_) | :unsupported(_) | :tipping(_))
-  var spots = find_spots(carton, rest, rules, must_bear), stack = left.stack
+  forecast = Forecast(carton, left)
+  var spots = find_spots(carton, left.stack, rules, forecast.needs_prop())
+  spots.retain(spot => forecast.could_work(spot))
   spots.sort_by(spot => rank(spot, carton))
 
   for spot in spots {
     placed = spot.move.place(carton)
     if not rest.cartons.all(other => may_be_neighbors(placed, other, rules)) { continue }
     if not is_reachable(placed.block(), rest.cartons) { continue }
-    if not spot.is_under_carton and not can_take(edit stack, placed, rules) { continue }
+    if spot.roofs.is_empty() and tips_unloaded(placed, left.stack, rules.contact_gap_mm) {
+      continue
+    }
+
     if is_fix(spot.move, plan, rules) { return spot.move }
   }
 
@@ -79,22 +81,5 @@ fn rank(spot: Spot, carton: Carton) -> (Int, Int, Bool, Int, Int, Int, Int) {
   distance = (move.x_mm - carton.x_mm).abs()
     + (move.y_mm - carton.y_mm).abs()
     + (move.z_mm - carton.z_mm).abs()
-  (-spot.held_mm2, spot.floor_count, move.is_turned, distance, move.z_mm, move.y_mm, move.x_mm)
-}
-
-// Whether nothing is crushed or tips with this carton on top. The stack is left as it was.
-fn can_take(edit stack: Stack, carton: Carton, rules: Rules) -> Bool {
-  stack.put_on_top(carton, rules.contact_gap_mm)
-  stands = is_standing(stack)
-  stack.take_last()
-  stands
-}
-
-fn is_standing(stack: Stack) -> Bool {
-  loads = pass_down(stack)
-  for at, carton in stack.cartons {
-    if loads.on_top[at] > carton.max_load_g { return false }
-  }
-
-  not find_tipping(stack, loads).has(true)
+  (-spot.held_mm2, spot.floors.size, move.is_turned, distance, move.z_mm, move.y_mm, move.x_mm)
 }

@@ -4,35 +4,40 @@ import ./balance { Lean }
 import ./geometry { Block, Rect, Span }
 import ./judging { height_fault, is_held_enough }
 import ./moves { Move }
-import ./plan { Carton, Distance, Offset, Plan, Rules }
+import ./plan { Carton, Distance, Offset, Pallet, Rules }
+import ./stack { Stack }
 
 // Positions are tried every 10 mm, or in 300 steps across a surface that's longer than 3 m.
 const grid_mm = 10
 const max_grid_steps = 300
 
-pub data Spot { move: Move, held_mm2: Int, floor_count: Size, is_under_carton: Bool }
+// `at` is a position in the stack's cartons.
+pub data Touch { at: Size, patch: Rect }
+
+// `floors` are the cartons that it would rest on, and `roofs` those that would rest on it.
+pub data Spot { move: Move, held_mm2: Int, floors: List<Touch>, roofs: List<Touch> }
+
+data Neighbor { at: Size, block: Block }
 
 // What matters to a carton whose base is at one height.
 data Level {
-  // The tops that it could rest on, or the deck.
-  floors: List<Block>,
-  // The cartons that it could run into.
-  walls: List<Block>,
-  // The cartons that could come to rest on it.
-  roofs: List<Block>,
+  z_mm: Distance,
+  // The cartons that it could rest on, could run into, and could have resting on it.
+  floors: List<Neighbor>,
+  walls: List<Neighbor>,
+  roofs: List<Neighbor>,
 }
 
-// `rest` is the plan without the carton. With `must_bear`, only places under a carton are listed.
-pub fn find_spots(carton: Carton, rest: Plan, rules: Rules, must_bear: Bool) -> List<Spot> {
-  blocks = rest.cartons.map(other => other.block())
-  heights = Set.of([0] + blocks.map(block => block.z.to))
+// `rest` is the stack without the carton. With `must_bear`, only places under a carton are listed.
+pub fn find_spots(carton: Carton, rest: Stack, rules: Rules, must_bear: Bool) -> List<Spot> {
+  neighbors =
+    List.filled_by(rest.cartons.size, at => Neighbor { at, block: rest.cartons[at].block() })
   lean = Lean.of(rest.cartons, rest.pallet)
 
   var spots = List<Spot>()
-  for height in heights {
+  for height in Set.of([0] + neighbors.map(each => each.block.z.to)) {
     z_mm = Distance.of(height) else continue
-    level =
-      Level.at(Span { from: z_mm, to: z_mm + carton.height_mm }, blocks, rest.pallet.deck(), rules)
+    level = Level.at(z_mm, carton.height_mm, neighbors, rules.contact_gap_mm)
     if must_bear and level.roofs.is_empty() { continue }
 
     for is_turned in [false, true] {
@@ -41,35 +46,22 @@ pub fn find_spots(carton: Carton, rest: Plan, rules: Rules, must_bear: Bool) -> 
       placed = start.place(carton)
       if height_fault(placed, rules) is not none { continue }
 
-      xs = level
-        .positions(placed.block().x, rest.pallet.width_mm, rules, block => block.x)
-        .filter(
-          x_mm => lean.plus(Carton { ..placed, x_mm }, rest.pallet)
-            .is_within(:left, :right, rules.max_off_center_mm)
-        )
-      ys = level
-        .positions(placed.block().y, rest.pallet.depth_mm, rules, block => block.y)
-        .filter(
-          y_mm => lean.plus(Carton { ..placed, y_mm }, rest.pallet)
-            .is_within(:front, :back, rules.max_off_center_mm)
-        )
-
+      (xs, ys) = level.balanced_positions(placed, lean, rest.pallet, rules)
       for x_mm in xs {
         x = Span { from: x_mm, to: x_mm + placed.width_mm }
         row = level.across(x)
         for y_mm in ys {
           base = Rect { x, y: Span { from: y_mm, to: y_mm + placed.depth_mm } }
-          held_mm2 = row.held_mm2(base, z_mm) else continue
-          is_under_carton = row.roofs.any(block => block.y.overlaps(base.y))
-          if is_held_enough(held_mm2, base.area(), rules) and (is_under_carton or not must_bear) {
-            floor_count = row.floors.count(block => block.y.overlaps(base.y))
-            spots.push(Spot {
-              move: Move { ..start, x_mm, y_mm },
-              held_mm2,
-              floor_count,
-              is_under_carton,
-            })
-          }
+          held_mm2 = row.held_mm2(base, rest.pallet) else continue
+          if not is_held_enough(held_mm2, base.area(), rules) { continue }
+          roofs = touches(base, row.roofs)
+          if must_bear and roofs.is_empty() { continue }
+          spots.push(Spot {
+            move: Move { ..start, x_mm, y_mm },
+            held_mm2,
+            floors: touches(base, row.floors),
+            roofs,
+          })
         }
       }
     }
@@ -78,45 +70,58 @@ pub fn find_spots(carton: Carton, rest: Plan, rules: Rules, must_bear: Bool) -> 
   spots
 }
 
-fn Level.at(z: Span, blocks: [Block], deck: Rect, rules: Rules) -> Level {
-  gap = rules.contact_gap_mm
-  var floors = blocks.filter(block => 0 <= z.from - block.z.to <= gap)
-  if z.from == 0 {
-    floors.push(Block { x: deck.x, y: deck.y, z: Span { from: 0, to: 0 } })
-  }
-
+fn Level.at(z_mm: Distance, height_mm: Int, neighbors: [Neighbor], gap_mm: Int) -> Level {
+  z = Span { from: z_mm, to: z_mm + height_mm }
   Level {
-    floors,
-    walls: blocks.filter(block => block.z.overlaps(z)),
-    roofs: blocks.filter(block => 0 <= block.z.from - z.to <= gap),
+    z_mm,
+    floors: neighbors.filter(each => 0 <= z.from - each.block.z.to <= gap_mm),
+    walls: neighbors.filter(each => each.block.z.overlaps(z)),
+    roofs: neighbors.filter(each => 0 <= each.block.z.from - z.to <= gap_mm),
   }
 }
 
+// Balance is judged on each axis separately, so it can narrow each list before they're combined.
+fn Level.balanced_positions(
+  self,
+  carton: Carton,
+  rest: Lean,
+  pallet: Pallet,
+  rules: Rules,
+) -> (List<Offset>, List<Offset>) {
+  limit = rules.max_off_center_mm
+  var xs = @positions(carton.block().x, pallet.deck().x, rules, block => block.x)
+  var ys = @positions(carton.block().y, pallet.deck().y, rules, block => block.y)
+  xs.retain(x_mm => rest.plus(Carton { ..carton, x_mm }, pallet).is_within(:left, :right, limit))
+  ys.retain(y_mm => rest.plus(Carton { ..carton, y_mm }, pallet).is_within(:front, :back, limit))
+  (xs, ys)
+}
+
 // Returns where to try the near edge of a carton that now spans `now` on one axis: where it is, on
-// the grid, and lined up with each block's edges.
+// the grid, and lined up with the edges of the deck and of each neighbor.
 fn Level.positions(
   self,
   now: Span,
-  deck_mm: Int,
+  deck: Span,
   rules: Rules,
   axis: fn(Block) -> Span,
 ) -> List<Offset> {
   size = now.length()
-  floors = @floors.map(block => axis(block))
+  floors: List<Span> = if @z_mm == 0 { [deck] } else { @floors.map(floor => axis(floor.block)) }
   nearest = floors.map(span => span.from).min() else return []
   furthest = floors.map(span => span.to).max() else return []
-  low = max(nearest - size + 1, -rules.max_overhang_mm)
-  high = min(furthest - 1, deck_mm + rules.max_overhang_mm - size)
+  low = max(nearest - size + 1, deck.from - rules.max_overhang_mm)
+  high = min(furthest - 1, deck.to + rules.max_overhang_mm - size)
 
-  var tries: List<Int> = [now.from, low, high, (deck_mm - size) / 2]
+  var tries: List<Int> = [now.from, low, high]
   step = max(grid_mm, (high - low).ceil_div(max_grid_steps))
   for multiple in low.ceil_div(step)..=high.floor_div(step) { tries.push(multiple * step) }
-  for block in @floors + @roofs {
-    span = axis(block)
+  for span in [deck] + floors + @roofs.map(roof => axis(roof.block)) {
     tries.extend([span.from, span.to - size, (span.from + span.to - size) / 2])
   }
 
-  for block in @walls { tries.extend([axis(block).from - size, axis(block).to]) }
+  for wall in @walls {
+    tries.extend([axis(wall.block).from - size, axis(wall.block).to])
+  }
 
   tries.retain(position => low <= position <= high)
   tries.sort()
@@ -126,17 +131,28 @@ fn Level.positions(
 
 fn Level.across(self, x: Span) -> Level {
   Level {
-    floors: @floors.filter(block => block.x.overlaps(x)),
-    walls: @walls.filter(block => block.x.overlaps(x)),
-    roofs: @roofs.filter(block => block.x.overlaps(x)),
+    z_mm: @z_mm,
+    floors: @floors.filter(floor => floor.block.x.overlaps(x)),
+    walls: @walls.filter(wall => wall.block.x.overlaps(x)),
+    roofs: @roofs.filter(roof => roof.block.x.overlaps(x)),
   }
 }
 
 // Returns how much of a base would be held up, or none if a carton can't be put down there. The
 // level has to have been narrowed to the base by `across`.
-fn Level.held_mm2(self, base: Rect, z_mm: Int) -> Int? {
+fn Level.held_mm2(self, base: Rect, pallet: Pallet) -> Int? {
+  if @walls.any(wall => wall.block.y.overlaps(base.y)) { return none }
+  if @z_mm == 0 { return base.shared_with(pallet.deck())?.area() }
+
   // A carton that's put down touches something, though its other floors may be a little lower.
-  if not @floors.any(block => block.z.to == z_mm and block.y.overlaps(base.y)) { return none }
-  if @walls.any(block => block.y.overlaps(base.y)) { return none }
-  @floors.sum(block => base.shared_with(block.footprint())?.area() else 0)
+  if not @floors.any(floor => floor.block.z.to == @z_mm and floor.block.y.overlaps(base.y)) {
+    return none
+  }
+
+  @floors.sum(floor => base.shared_with(floor.block.footprint())?.area() else 0)
+}
+
+fn touches(base: Rect, neighbors: [Neighbor]) -> List<Touch> {
+  neighbors.filter_map(each => base.shared_with(each.block.footprint())
+    .map(patch => Touch { at: each.at, patch }))
 }

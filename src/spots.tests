@@ -1,3 +1,4 @@
+import ./plan { Plan }
 import ./samples { carton, lax_rules, plan_of }
 
 fn firm_rules() -> Rules {
@@ -10,7 +11,7 @@ fn places(
   rules: Rules,
   must_bear: Bool = false,
 ) -> List<(Int, Int, Int)> {
-  find_spots(moved, rest, rules, must_bear)
+  find_spots(moved, Stack(rest, 0), rules, must_bear)
     .map(spot => (spot.move.x_mm, spot.move.y_mm, spot.move.z_mm))
 }
 
@@ -27,13 +28,18 @@ test "a slot that's off the grid is found, and so is the top of a carton" {
 }
 
 test "a carton is turned if that's how it fits" {
-  spots = find_spots(carton("a", 0, 0, 0, depth: 200), plan_of([], 200, 400), firm_rules(), false)
+  spots = find_spots(
+    carton("a", 0, 0, 0, depth: 200),
+    Stack(plan_of([], 200, 400), 0),
+    firm_rules(),
+    false,
+  )
   expect spots == [
     Spot {
       move: Move { carton: "a", x_mm: 0, y_mm: 0, z_mm: 0, is_turned: true },
       held_mm2: 80_000,
-      floor_count: 1,
-      is_under_carton: false,
+      floors: [],
+      roofs: [],
     },
   ]
 }

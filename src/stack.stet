@@ -34,17 +34,6 @@ pub fn Stack.new(plan: Plan, contact_gap_mm: Int) -> Stack {
   Stack { pallet: plan.pallet, cartons, footings }
 }
 
-// Adds a carton that nothing will rest on.
-pub fn Stack.put_on_top(edit self, carton: Carton, contact_gap_mm: Int) {
-  @footings.push(find_footing(carton.block(), @cartons, contact_gap_mm))
-  @cartons.push(carton)
-}
-
-pub fn Stack.take_last(edit self) {
-  _ = @footings.pop()
-  _ = @cartons.pop()
-}
-
 // Finds which of `others` would take the weight of a carton that fills `block`.
 pub fn find_footing(block: Block, others: [Carton], contact_gap_mm: Int) -> Footing {
   claim every contact in result.contacts {

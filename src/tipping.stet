@@ -1,7 +1,8 @@
 // Finds the cartons that would tip off what they stand on, along with the load that they carry.
 import ./geometry { Rect, Span }
 import ./loads { Loads }
-import ./stack { Contact, Stack }
+import ./plan { Carton }
+import ./stack { Contact, Stack, find_footing }
 
 // Points here are in micrometers, so that rounding one doesn't matter at a carton's scale.
 const microns_per_mm = 1000
@@ -30,6 +31,15 @@ pub fn find_tipping(stack: Stack, loads: Loads) -> List<Bool> {
   }
 
   tips
+}
+
+// Whether a carton that isn't in the stack would tip where it is, with nothing on it.
+pub fn tips_unloaded(carton: Carton, stack: Stack, contact_gap_mm: Int) -> Bool {
+  base = carton.block().footprint()
+  var mass = Mass {}
+  mass.add(carton.weight_g, middle(base))
+  footing = find_footing(carton.block(), stack.cartons, contact_gap_mm)
+  not mass.is_centered_within(footing.patches(base, stack.pallet))
 }
 
 // Returns where a weight with this center presses on each contact. That's the contact's middle,

@@ -1,5 +1,4 @@
 import ./loads { pass_down }
-import ./plan { Carton }
 import ./samples { carton, plan_of }
 
 fn tipping_ids(cartons: [Carton]) -> List<Text> {

@@ -1,0 +1,114 @@
+// Rules out most places for a carton without judging the whole plan for each. Apart from rounding,
+// a load is a weighted sum of the weights above it, so the effect of one more carton can be worked
+// out from the few that it touches. A place that gets through is still judged in full.
+import ./judging { Judgment }
+import ./plan { Carton }
+import ./spots { Spot, Touch }
+import ./stack { Stack }
+
+// A carton that's crushed, or that the moved carton's weight could crush.
+data Watched {
+  at: Size,
+  // For each carton, the fraction of a weight on its top that reaches the watched one.
+  reach: List<F64>,
+  // How much more it could take, with an allowance for rounding.
+  room_g: F64,
+}
+
+pub type Forecast {
+  weight_g: Int,
+  // For each carton, its weight with its load, and the area that it passes that down through.
+  passed_g: List<Int>,
+  footing_mm2: List<Int>,
+  watched: List<Watched>,
+  // For each carton that's in danger, the cartons that a prop could go under to help it.
+  props: List<List<Bool>>,
+}
+
+// `rest` is the judgment of the plan without the carton.
+pub fn Forecast.new(carton: Carton, rest: Judgment) -> Forecast {
+  stack = rest.stack
+  var watched = List<Watched>(), passed_g = List<Int>()
+  for at, other in stack.cartons {
+    passed_g.push(other.weight_g + rest.loads.on_top[at])
+    room_g = other.max_load_g - rest.loads.on_top[at]
+    if room_g >= carton.weight_g { continue }
+    reach = reach_of(at, stack)
+    watched.push(Watched { at, reach, room_g: F64(room_g) + rounding_allowance(reach, stack) })
+  }
+
+  watched.sort_by(each => each.room_g)
+  footing_mm2 = stack.footings.map(footing => {
+    if footing.is_floating { 0 } else { footing.contacts.sum(contact => contact.patch.area()) }
+  })
+
+  Forecast { weight_g: carton.weight_g, passed_g, footing_mm2, watched, props: props_needed(rest) }
+}
+
+// Whether some carton is in danger unless the moved one goes in under another, as a prop.
+pub fn Forecast.needs_prop(self) -> Bool { not @props.is_empty() }
+
+pub fn Forecast.could_work(self, spot: Spot) -> Bool {
+  @props.all(helps => spot.roofs.any(roof => helps[roof.at]))
+    and @watched.all(watched => @added_load(watched, spot) <= watched.room_g)
+}
+
+fn Forecast.added_load(self, watched: Watched, spot: Spot) -> F64 {
+  through =
+    spot.floors.sum(floor => F64(floor.patch.area()) * watched.reach[floor.at]) / F64(spot.held_mm2)
+  var added = F64(@weight_g) * through
+  for roof in spot.roofs {
+    if roof.at == watched.at { continue }
+
+    // This much now goes down through the moved carton, and not the way that it went before.
+    area = roof.patch.area()
+    diverted = F64(@passed_g[roof.at]) * F64(area) / F64(area + @footing_mm2[roof.at])
+    added += diverted * (through - watched.reach[roof.at])
+  }
+
+  added
+}
+
+// An unsupported carton needs a prop right under it. A crushed one needs it under a carton that
+// weighs on it, and either may do for one that tips.
+fn props_needed(rest: Judgment) -> List<List<Bool>> {
+  cartons = rest.stack.cartons
+  var props = List<List<Bool>>()
+  for fault in rest.faults {
+    if fault is not :crushed(_) | :unsupported(_) | :tipping(_) { continue }
+    id = fault.cartons()[0]
+    at = cartons.find_where(carton => carton.id == id) else panic("a fault names a carton")
+    var helps = reach_of(at, rest.stack).map(part => part > 0.0 and fault is not :unsupported(_))
+    helps[at] = fault is not :crushed(_)
+    props.push(helps)
+  }
+
+  props
+}
+
+fn reach_of(target: Size, stack: Stack) -> List<F64> {
+  var reach = List.filled(stack.cartons.size, 0.0)
+  reach[target] = 1.0
+  for at in target + 1..stack.cartons.size {
+    contacts = stack.footings[at].contacts
+    reached = contacts.sum(contact => F64(contact.patch.area()) * reach[contact.below])
+    if reached > 0.0 {
+      reach[at] = reached / F64(contacts.sum(contact => contact.patch.area()))
+    }
+  }
+
+  reach
+}
+
+// Each share of a divided weight is less than a gram out, both before and after the move. The rest
+// is for the contacts that the move adds.
+fn rounding_allowance(reach: [F64], stack: Stack) -> F64 {
+  var before = 0.0
+  for footing in stack.footings {
+    if footing.contacts.size > 1 {
+      before += footing.contacts.sum(contact => reach[contact.below])
+    }
+  }
+
+  2.0 * before + 8.0
+}
