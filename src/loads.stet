@@ -1,5 +1,5 @@
 // Passes weight down a stack, in whole grams.
-import ./stack { Contact, Footing, Stack }
+import ./stack { Contact, Footing, Stack, total_area }
 
 pub data Loads {
   // For each carton, all the weight that reaches its top.
@@ -84,8 +84,6 @@ fn add_shares(edit on_top: [Int], shares: [Int], contacts: [Contact]) {
     on_top[contact.below] += shares[k]
   }
 }
-
-spec fn total_area(contacts: [Contact]) -> Int { contacts.sum(contact => contact.patch.area()) }
 
 // The share is less than a gram from its exact proportion.
 spec fn is_fair_share(share: Int, grams: Int, contact: Contact, whole: Int) -> Bool {

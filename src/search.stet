@@ -64,9 +64,7 @@ fn find_fix_by(carton: Carton, plan: Plan, rules: Rules, judgment: Judgment) -> 
     placed = spot.move.place(carton)
     if not rest.cartons.all(other => may_be_neighbors(placed, other, rules)) { continue }
     if not is_reachable(placed.block(), rest.cartons) { continue }
-    if spot.roofs.is_empty() and tips_unloaded(placed, left.stack, rules.contact_gap_mm) {
-      continue
-    }
+    if spot.roofs.is_empty() and tips_unloaded(placed, left.stack) { continue }
 
     if is_fix(spot.move, plan, rules) { return spot.move }
   }

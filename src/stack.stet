@@ -1,6 +1,7 @@
 // Finds what rests on what.
-import ./geometry { Block, Rect }
-import ./plan { Carton, Pallet, Plan }
+import ./geometry { Rect }
+import ./laws { on_cartons_mm2, resting_mm2, shared_mm2, top_mm }
+import ./plan { Carton, Distance, Pallet, Plan }
 
 // `below` is a position in the stack's cartons, and `patch` is where the two footprints meet.
 pub data Contact { below: Size, patch: Rect }
@@ -11,6 +12,7 @@ pub data Footing { contacts: List<Contact>, is_floating: Bool }
 
 pub type Stack {
   pub readonly pallet: Pallet,
+  pub readonly contact_gap_mm: Distance,
   // From the bottom up, so that each one comes after all that are under it.
   pub readonly cartons: List<Carton>,
   // One for each carton.
@@ -21,39 +23,78 @@ pub type Stack {
     every contact in footing.contacts { contact.below < at and contact.patch.area() > 0 }
   }
 
-pub fn Stack.new(plan: Plan, contact_gap_mm: Int) -> Stack {
+pub fn Stack.new(plan: Plan, contact_gap_mm: Distance) -> Stack {
   claim is_permutation(result.cartons, plan.cartons)
+  claim result.pallet == plan.pallet and result.contact_gap_mm == contact_gap_mm
+  claim result.has_true_footings()
 
   // No two cartons share a corner, so the order that they were listed in leaves no trace.
   cartons = plan.cartons.sorted_by(carton => (carton.z_mm, carton.y_mm, carton.x_mm))
   var footings = List<Footing>()
   for at, carton in cartons {
-    footings.push(find_footing(carton.block(), cartons[..at], contact_gap_mm))
+    invariant footings.size == at
+    invariant every i in 0..at { is_footing(footings[i], cartons[i], cartons, contact_gap_mm) }
+
+    footing = find_footing(carton, cartons[..at], contact_gap_mm)
+    proof later_cartons_bear_nothing(footing, cartons, at, contact_gap_mm)
+    footings.push(footing)
   }
 
-  Stack { pallet: plan.pallet, cartons, footings }
+  Stack { pallet: plan.pallet, contact_gap_mm, cartons, footings }
 }
 
-// Finds which of `others` would take the weight of a carton that fills `block`.
-pub fn find_footing(block: Block, others: [Carton], contact_gap_mm: Int) -> Footing {
-  claim every contact in result.contacts {
-    contact.below < others.size and contact.patch.area() > 0
-  }
+// Finds which of `others` would take this carton's weight.
+pub fn find_footing(carton: Carton, others: [Carton], contact_gap_mm: Distance) -> Footing {
+  claim is_footing(result, carton, others, contact_gap_mm)
 
-  var contacts = List<Contact>(), highest = 0
+  highest = highest_top_under(carton, others)
+  is_floating = carton.z_mm - highest > contact_gap_mm
+  lands_at = if is_floating { highest } else { carton.z_mm }
+
+  var contacts = List<Contact>()
   for below, other in others {
-    under = other.block()
-    if under.z.to <= block.z.from
-        and block.footprint().shared_with(under.footprint()) is some(patch) {
+    invariant are_contacts(contacts, carton, others[..below])
+    invariant every j in 0..below {
+      contacts.any(contact => contact.below == j)
+        == (shared_mm2(carton, others[j]) > 0
+          and 0 <= lands_at - top_mm(others[j]) <= contact_gap_mm)
+    }
+
+    invariant is_floating
+      or total_area(contacts) == on_cartons_mm2(carton, others[..below], contact_gap_mm)
+
+    if 0 <= lands_at - other.block().z.to <= contact_gap_mm
+        and shared_patch(carton, other) is some(patch) {
       contacts.push(Contact { below, patch })
-      highest = max(highest, under.z.to)
     }
   }
 
-  is_floating = block.z.from - highest > contact_gap_mm
-  lands_at = if is_floating { highest } else { block.z.from }
-  contacts.retain(contact => lands_at - others[contact.below].block().z.to <= contact_gap_mm)
   Footing { contacts, is_floating }
+}
+
+// Returns 0, the height of the deck, if no carton is under it.
+fn highest_top_under(carton: Carton, others: [Carton]) -> Int {
+  claim 0 <= result <= carton.z_mm
+  claim every other in others {
+    if is_under(other, carton) { top_mm(other) <= result }
+  }
+
+  claim result == 0 or any other in others { is_under(other, carton) and top_mm(other) == result }
+
+  var highest = 0
+  for other in others {
+    top = other.block().z.to
+    if highest < top <= carton.z_mm and shared_patch(carton, other) is not none { highest = top }
+  }
+
+  highest
+}
+
+fn shared_patch(a: Carton, b: Carton) -> Rect? {
+  claim (result is none) == (shared_mm2(a, b) == 0)
+  claim if result is some(patch) { patch.area() == shared_mm2(a, b) }
+
+  a.block().footprint().shared_with(b.block().footprint())
 }
 
 // Returns the parts of a carton's base that something holds up.
@@ -75,4 +116,53 @@ pub fn Stack.resting_on(self, at: Size) -> List<Size> {
   }
 
   uppers
+}
+
+pub spec fn Stack.has_true_footings(self) -> Bool {
+  every at in 0..@cartons.size {
+    is_footing(@footings[at], @cartons[at], @cartons, @contact_gap_mm)
+  }
+}
+
+pub spec fn total_area(contacts: [Contact]) -> Int { contacts.sum(contact => contact.patch.area()) }
+
+spec fn is_under(lower: Carton, upper: Carton) -> Bool {
+  top_mm(lower) <= upper.z_mm and shared_mm2(upper, lower) > 0
+}
+
+// Each contact is with a different carton under this one, over all the area that the two share.
+spec fn are_contacts(contacts: [Contact], carton: Carton, others: [Carton]) -> Bool {
+  (every contact in contacts {
+    contact.below < others.size
+      and is_under(others[contact.below], carton)
+      and contact.patch.area() == shared_mm2(carton, others[contact.below])
+  }) and every k in 1..contacts.size { contacts[k - 1].below < contacts[k].below }
+}
+
+// A carton floats if it rests on nothing and is too high for the deck. Otherwise its contacts are
+// exactly the cartons that it rests on.
+pub spec fn is_footing(footing: Footing, carton: Carton, others: [Carton], gap_mm: Int) -> Bool {
+  are_contacts(footing.contacts, carton, others)
+    and footing.is_floating
+      == (carton.z_mm > gap_mm
+        and every other in others { resting_mm2(carton, other, gap_mm) == 0 })
+    and (footing.is_floating
+      or (total_area(footing.contacts) == on_cartons_mm2(carton, others, gap_mm)
+        and every j in 0..others.size {
+          footing.contacts.any(contact => contact.below == j)
+            == (resting_mm2(carton, others[j], gap_mm) > 0)
+        }))
+}
+
+proof fn later_cartons_bear_nothing(footing: Footing, cartons: [Carton], at: Int, gap_mm: Int) {
+  require 0 <= at < cartons.size,
+    every j in at..cartons.size { cartons[at].z_mm <= cartons[j].z_mm }
+  require is_footing(footing, cartons[at], cartons[..at], gap_mm)
+  claim is_footing(footing, cartons[at], cartons, gap_mm)
+
+  prove every other in cartons[at..] { resting_mm2(cartons[at], other, gap_mm) == 0 }
+
+  sum_bounds(cartons[at..], other => resting_mm2(cartons[at], other, gap_mm), 0, 0)
+  prove cartons == cartons[..at] + cartons[at..]
+  sum_join(cartons[..at], cartons[at..], other => resting_mm2(cartons[at], other, gap_mm))
 }

@@ -34,11 +34,11 @@ pub fn find_tipping(stack: Stack, loads: Loads) -> List<Bool> {
 }
 
 // Whether a carton that isn't in the stack would tip where it is, with nothing on it.
-pub fn tips_unloaded(carton: Carton, stack: Stack, contact_gap_mm: Int) -> Bool {
+pub fn tips_unloaded(carton: Carton, stack: Stack) -> Bool {
   base = carton.block().footprint()
   var mass = Mass {}
   mass.add(carton.weight_g, middle(base))
-  footing = find_footing(carton.block(), stack.cartons, contact_gap_mm)
+  footing = find_footing(carton, stack.cartons, stack.contact_gap_mm)
   not mass.is_centered_within(footing.patches(base, stack.pallet))
 }
 
