@@ -2,7 +2,8 @@
 import ./balance { balance_faults }
 import ./faults { Crushed, Fault, Overhang, Side, Tipping, TooTall, Unsupported }
 import ./geometry { Rect }
-import ./loads { Loads, pass_down }
+import ./laws { is_low_enough, is_well_placed, is_within_edges, resting_mm2 }
+import ./loads { Loads, is_passed_down, pass_down }
 import ./plan { Carton, Pallet, Plan, Rules }
 import ./separation { separation_faults }
 import ./stack { Stack }
@@ -12,21 +13,46 @@ pub data Judgment { stack: Stack, loads: Loads, faults: List<Fault> }
 
 // Finds every fault. They're listed from the bottom of the stack up, and then the pallet's balance.
 pub fn judge(plan: Plan, rules: Rules) -> Judgment {
+  claim result.is_true_to(plan, rules)
+  claim if result.faults.is_empty() {
+    every carton in plan.cartons { is_well_placed(carton, plan, rules) }
+  }
+
   stack = Stack(plan, rules.contact_gap_mm)
   loads = pass_down(stack)
   tips = find_tipping(stack, loads)
   var faults = List<Fault>()
   for at, carton in stack.cartons {
+    invariant every i in 0..at { names_if_crushed(faults, stack.cartons[i], loads.on_top[i]) }
+    invariant if faults.is_empty() {
+      every i in 0..at { is_well_placed(stack.cartons[i], plan, rules) }
+    }
+
     if crush_fault(stack, loads, at) is some(fault) { faults.push(fault) }
-    if support_fault(carton, stack.patches(at), rules) is some(fault) { faults.push(fault) }
     if tips[at] { faults.push(:tipping(Tipping { carton: carton.id })) }
-    if overhang_fault(carton, plan.pallet, rules) is some(fault) { faults.push(fault) }
-    if height_fault(carton, rules) is some(fault) { faults.push(fault) }
-    faults.append(separation_faults(carton, stack.cartons, rules))
+    faults.append(placing_faults(stack, at, plan, rules))
   }
 
   faults.append(balance_faults(stack.cartons, plan.pallet, rules.max_off_center_mm))
   Judgment { stack, loads, faults }
+}
+
+// The faults that depend only on where cartons are, and not on what they weigh.
+fn placing_faults(stack: Stack, at: Size, plan: Plan, rules: Rules) -> List<Fault> {
+  proved require at < stack.cartons.size and stack.is_built_from(plan, rules.contact_gap_mm)
+  claim if result.is_empty() { is_well_placed(stack.cartons[at], plan, rules) }
+
+  carton = stack.cartons[at]
+  proof permutation_sum(
+    stack.cartons,
+    plan.cartons,
+    other => resting_mm2(carton, other, rules.contact_gap_mm),
+  )
+  var faults = List<Fault>()
+  if support_fault(carton, stack.patches(at), rules) is some(fault) { faults.push(fault) }
+  if overhang_fault(carton, plan.pallet, rules) is some(fault) { faults.push(fault) }
+  if height_fault(carton, rules) is some(fault) { faults.push(fault) }
+  faults + separation_faults(carton, stack.cartons, rules)
 }
 
 fn crush_fault(stack: Stack, loads: Loads, at: Size) -> Fault? {
@@ -60,6 +86,8 @@ fn support_fault(carton: Carton, patches: [Rect], rules: Rules) -> Fault? {
 }
 
 fn overhang_fault(carton: Carton, pallet: Pallet, rules: Rules) -> Fault? {
+  claim (result is none) == is_within_edges(carton, pallet, rules)
+
   var side = Side.left
   for other in Side.all {
     if overhang(carton, pallet, other) > overhang(carton, pallet, side) { side = other }
@@ -86,8 +114,24 @@ fn overhang(carton: Carton, pallet: Pallet, side: Side) -> Int {
 }
 
 pub fn height_fault(carton: Carton, rules: Rules) -> Fault? {
+  claim (result is none) == is_low_enough(carton, rules)
+
   max_height_mm = try rules.max_height_mm
   top_mm = carton.z_mm + carton.height_mm
   if top_mm <= max_height_mm { return none }
   :too_tall(TooTall { carton: carton.id, top_mm, max_height_mm })
+}
+
+// The loads are those of the plan's own cartons, and every carton that they crush is named.
+pub spec fn Judgment.is_true_to(self, plan: Plan, rules: Rules) -> Bool {
+  @stack.is_built_from(plan, rules.contact_gap_mm)
+    and is_passed_down(@stack, @loads)
+    and @loads.on_pallet == plan.cartons.sum(carton => carton.weight_g)
+    and every at, carton in @stack.cartons { names_if_crushed(@faults, carton, @loads.on_top[at]) }
+}
+
+spec fn names_if_crushed(faults: [Fault], carton: Carton, load_g: Int) -> Bool {
+  load_g <= carton.max_load_g or any fault in faults {
+    fault is :crushed(f) and f.carton == carton.id and f.load_g == load_g
+  }
 }

@@ -1,6 +1,6 @@
 // The terms that the claims are stated in. They're written from the spec, on a plan's own numbers,
 // and share nothing with the code that they judge.
-import ./plan { Carton, Pallet }
+import ./plan { Carton, KeepApart, NeverAbove, Pallet, Plan, Rules }
 
 spec fn shared_mm(from: Int, size: Int, other_from: Int, other_size: Int) -> Int {
   max(0, min(from + size, other_from + other_size) - max(from, other_from))
@@ -33,4 +33,69 @@ pub spec fn on_deck_mm2(carton: Carton, pallet: Pallet, gap_mm: Int) -> Int {
   if carton.z_mm > gap_mm { return 0 }
   shared_mm(carton.x_mm, carton.width_mm, 0, pallet.width_mm)
     * shared_mm(carton.y_mm, carton.depth_mm, 0, pallet.depth_mm)
+}
+
+pub spec fn is_supported(carton: Carton, plan: Plan, rules: Rules) -> Bool {
+  gap = rules.contact_gap_mm
+  held = on_cartons_mm2(carton, plan.cartons, gap) + on_deck_mm2(carton, plan.pallet, gap)
+  held > 0 and held * 100 >= carton.width_mm * carton.depth_mm * rules.min_support_percent
+}
+
+pub spec fn is_within_edges(carton: Carton, pallet: Pallet, rules: Rules) -> Bool {
+  out = rules.max_overhang_mm
+  -out <= carton.x_mm
+    and carton.x_mm + carton.width_mm <= pallet.width_mm + out
+    and -out <= carton.y_mm
+    and carton.y_mm + carton.depth_mm <= pallet.depth_mm + out
+}
+
+pub spec fn is_low_enough(carton: Carton, rules: Rules) -> Bool {
+  if rules.max_height_mm is some(limit) { top_mm(carton) <= limit } else { true }
+}
+
+spec fn clear_mm(from: Int, size: Int, other_from: Int, other_size: Int) -> Int {
+  max(0, max(from, other_from) - min(from + size, other_from + other_size))
+}
+
+pub spec fn breaks_keep_apart(a: Carton, b: Carton, rule: KeepApart, gap_mm: Int) -> Bool {
+  x = clear_mm(a.x_mm, a.width_mm, b.x_mm, b.width_mm)
+  y = clear_mm(a.y_mm, a.depth_mm, b.y_mm, b.depth_mm)
+  z = clear_mm(a.z_mm, a.height_mm, b.z_mm, b.height_mm)
+  a.id != b.id
+    and a.goods == rule.goods
+    and b.goods == rule.from
+    and x * x + y * y + (if z > gap_mm { z * z } else { 0 }) < rule.min_gap_mm * rule.min_gap_mm
+}
+
+pub spec fn breaks_never_above(a: Carton, b: Carton, rule: NeverAbove) -> Bool {
+  a.goods == rule.goods and b.goods == rule.over and top_mm(b) <= a.z_mm and shared_mm2(a, b) > 0
+}
+
+pub spec fn keeps_apart(
+  carton: Carton,
+  cartons: [Carton],
+  rules: [KeepApart],
+  gap_mm: Int,
+) -> Bool {
+  every rule in rules {
+    every other in cartons { not breaks_keep_apart(carton, other, rule, gap_mm) }
+  }
+}
+
+pub spec fn is_never_above(carton: Carton, cartons: [Carton], rules: [NeverAbove]) -> Bool {
+  every rule in rules {
+    every other in cartons { not breaks_never_above(carton, other, rule) }
+  }
+}
+
+pub spec fn is_separated(carton: Carton, cartons: [Carton], rules: Rules) -> Bool {
+  keeps_apart(carton, cartons, rules.keep_apart, rules.contact_gap_mm)
+    and is_never_above(carton, cartons, rules.never_above)
+}
+
+pub spec fn is_well_placed(carton: Carton, plan: Plan, rules: Rules) -> Bool {
+  is_supported(carton, plan, rules)
+    and is_within_edges(carton, plan.pallet, rules)
+    and is_low_enough(carton, rules)
+    and is_separated(carton, plan.cartons, rules)
 }

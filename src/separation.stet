@@ -1,11 +1,17 @@
 // Finds forbidden neighbors: goods that are too close together, or one above the other.
 import ./faults { Above, Fault, TooClose }
-import ./plan { Carton, KeepApart, NeverAbove, Rules }
+import ./laws { breaks_keep_apart, breaks_never_above, is_never_above, is_separated, keeps_apart }
+import ./plan { Carton, Distance, KeepApart, NeverAbove, Rules }
 
 // Returns a fault for each rule about this carton's goods that it breaks. `cartons` may include it.
 pub fn separation_faults(carton: Carton, cartons: [Carton], rules: Rules) -> List<Fault> {
+  claim result.is_empty() == is_separated(carton, cartons, rules)
+
   var faults = List<Fault>()
-  for rule in rules.keep_apart {
+  for at, rule in rules.keep_apart {
+    invariant faults.is_empty()
+      == keeps_apart(carton, cartons, rules.keep_apart[..at], rules.contact_gap_mm)
+
     if carton.goods != rule.goods { continue }
     others = ids_of(cartons, other => is_too_close(carton, other, rule, rules.contact_gap_mm))
     if others.is_empty() { continue }
@@ -18,7 +24,11 @@ pub fn separation_faults(carton: Carton, cartons: [Carton], rules: Rules) -> Lis
     }))
   }
 
-  for rule in rules.never_above {
+  spec is_apart = faults.is_empty()
+  for at, rule in rules.never_above {
+    invariant faults.is_empty()
+      == (is_apart and is_never_above(carton, cartons, rules.never_above[..at]))
+
     if carton.goods != rule.goods { continue }
     others = ids_of(cartons, other => is_wrongly_above(carton, other, rule))
     if others.is_empty() { continue }
@@ -43,7 +53,9 @@ pub fn may_be_neighbors(a: Carton, b: Carton, rules: Rules) -> Bool {
 }
 
 // The gap is the shortest straight line between the two, whatever is in between.
-fn is_too_close(carton: Carton, other: Carton, rule: KeepApart, contact_gap_mm: Int) -> Bool {
+fn is_too_close(carton: Carton, other: Carton, rule: KeepApart, contact_gap_mm: Distance) -> Bool {
+  claim result == breaks_keep_apart(carton, other, rule, contact_gap_mm)
+
   if carton.goods != rule.goods or other.goods != rule.from or carton.id == other.id {
     return false
   }
@@ -60,10 +72,14 @@ fn is_too_close(carton: Carton, other: Carton, rule: KeepApart, contact_gap_mm: 
 
 // A leak runs down through every layer, so the distance doesn't matter.
 fn is_wrongly_above(carton: Carton, other: Carton, rule: NeverAbove) -> Bool {
+  claim result == breaks_never_above(carton, other, rule)
+
   carton.block().is_above(other.block()) and carton.goods == rule.goods and other.goods == rule.over
 }
 
-fn ids_of(cartons: [Carton], is_wanted: fn(Carton) -> Bool) -> List<Text> {
+fn ids_of(cartons: [Carton], is_wanted: pure fn(Carton) -> Bool) -> List<Text> {
+  claim result.is_empty() == every carton in cartons { not is_wanted(carton) }
+
   var ids = List<Text>()
   for carton in cartons {
     if is_wanted(carton) { ids.push(carton.id) }

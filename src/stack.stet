@@ -24,9 +24,7 @@ pub type Stack {
   }
 
 pub fn Stack.new(plan: Plan, contact_gap_mm: Distance) -> Stack {
-  claim is_permutation(result.cartons, plan.cartons)
-  claim result.pallet == plan.pallet and result.contact_gap_mm == contact_gap_mm
-  claim result.has_true_footings()
+  claim result.is_built_from(plan, contact_gap_mm)
 
   // No two cartons share a corner, so the order that they were listed in leaves no trace.
   cartons = plan.cartons.sorted_by(carton => (carton.z_mm, carton.y_mm, carton.x_mm))
@@ -118,10 +116,10 @@ pub fn Stack.resting_on(self, at: Size) -> List<Size> {
   uppers
 }
 
-pub spec fn Stack.has_true_footings(self) -> Bool {
-  every at in 0..@cartons.size {
-    is_footing(@footings[at], @cartons[at], @cartons, @contact_gap_mm)
-  }
+pub spec fn Stack.is_built_from(self, plan: Plan, gap_mm: Int) -> Bool {
+  @pallet == plan.pallet
+    and is_permutation(@cartons, plan.cartons)
+    and every at in 0..@cartons.size { is_footing(@footings[at], @cartons[at], @cartons, gap_mm) }
 }
 
 pub spec fn total_area(contacts: [Contact]) -> Int { contacts.sum(contact => contact.patch.area()) }

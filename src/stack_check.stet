@@ -2,7 +2,8 @@
 import json { Json }
 import ./faults { Fault }
 import ./judging { Judgment, judge }
-import ./moves { Move, held_up_by }
+import ./laws { is_well_placed }
+import ./moves { Move, held_up_by, is_fix }
 import ./plan { Invalid, Plan, Rules }
 import ./search { find_fix }
 
@@ -29,6 +30,36 @@ pub data Share { carton: Text, grams: Int }
 pub Report is Json
 
 pub fn check(plan: Plan, rules: Rules) -> Report fails Invalid {
+  spec judged = judge(plan, rules)
+
+  claim fails == (plan.problem(rules) is not none)
+  claim if succeeds { (result.verdict is :pass) == result.faults.is_empty() }
+
+  // The weight reaching the pallet equals the cartons' total weight, to the gram.
+  claim if succeeds {
+    result.pallet_load_g == plan.cartons.sum(carton => carton.weight_g)
+  }
+
+  // A carton is judged on all the load that reaches it from above.
+  claim if succeeds {
+    judged.is_true_to(plan, rules) and result.faults == judged.faults
+  }
+
+  // A pallet that passes has no carton that's unsupported, out of bounds or by the wrong goods.
+  claim if succeeds and result.verdict is :pass {
+    every carton in plan.cartons { is_well_placed(carton, plan, rules) }
+  }
+
+  // No move is suggested unless it has been checked in full.
+  claim if succeeds and result.fix is some(fix) { is_fix(fix.move, plan, rules) }
+
+  // A suggested move never leaves another carton unsupported, and the plan then has no faults.
+  claim if succeeds and result.fix is some(fix) {
+    after = fix.move.applied_to(plan)
+    judge(after, rules).faults.is_empty()
+      and every carton in after.cartons { is_well_placed(carton, after, rules) }
+  }
+
   if plan.problem(rules) is some(problem) { fail problem }
 
   judgment = judge(plan, rules)

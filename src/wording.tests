@@ -28,8 +28,8 @@ test "each kind of fault is one line that names its cartons" {
 
   expect fault_lines(cartons, rules) == [
     "cereal is crushed under bleach: it carries 1 kg, limit 0.999 kg.",
-    "bleach has 49% of its base supported, and needs 75%.",
     "bleach would tip: its weight and load aren't over what it stands on.",
+    "bleach has 49% of its base supported, and needs 75%.",
     "bleach overhangs the left edge by 201 mm, limit 10 mm.",
     "bleach (cleaning) must be at least 50 mm from cereal (food).",
     "bleach (cleaning) must not be above cereal (food).",
