@@ -1,3 +1,4 @@
+import ./plan { Carton, Distance, Pallet }
 import ./samples { carton, lax_rules, plan_of }
 
 test "a sound plan passes, with what each carton carries and rests on" {
@@ -30,4 +31,44 @@ test "an impossible plan gets no verdict" {
     plan_of([carton("a", 0, 0, 0), carton("b", 1, 1, 1)]),
     lax_rules(),
   ) fails :same_space("a", "b")
+}
+
+test "any sizes and weights within the limits get a verdict" (
+  pallet: Pallet,
+  cartons: List<Carton>,
+  rules: Rules,
+  is_piled: Bool,
+) {
+  // Generated cartons mostly overlap or have unlisted goods, and would only be refused.
+  var plan = Plan { pallet, cartons: [] }, top = 0
+  lax = Rules { ..rules, goods: ["food"], keep_apart: [], never_above: [] }
+  for at, given in cartons.first_items(4) {
+    z_mm = if is_piled { Distance.of(top) else break } else { given.z_mm }
+    plan.cartons.push(Carton { ..given, id: "c{at}", goods: "food", z_mm })
+    if plan.problem(lax) is none { top += given.height_mm } else { _ = plan.cartons.pop() }
+  }
+
+  expect check(plan, lax).pallet_load_g == plan.cartons.sum(each => each.weight_g)
+}
+
+test "the largest cartons, at the ends of every range, are judged and fixed" {
+  huge = carton(
+    "low",
+    0,
+    0,
+    0,
+    width: 100_000,
+    depth: 100_000,
+    height: 100_000,
+    weight: 1_000_000_000,
+    max_load: 1_000_000_000,
+  )
+  far = each(-100_000, -99_999, 100_000)
+  plan = plan_of(
+    [huge, Carton { ..huge, id: "high", x_mm: far, y_mm: far, z_mm: 100_000 }],
+    100_000,
+    100_000,
+  )
+  fix = check(plan, lax_rules()).fix else panic("no fix")
+  expect fix.move == Move { carton: "high", x_mm: 0, y_mm: 0, z_mm: 100_000 }
 }
