@@ -22,3 +22,27 @@ SPEC.md is a brief, so these were decided here. The owner may want them otherwis
 5. A pallet never passes with a carton that's crushed, unsupported, tipping, too far over the edge,
    or next to or above goods that it must be kept from.
 6. The order in which the cartons are listed doesn't change the answer.
+
+## Other rules
+- A value that's exactly at a limit passes. But a carton whose center of weight is exactly on the
+  edge of its support tips, and one with no support fails even if the rules ask for 0%.
+- The deck is solid, and holds up only the part of a carton that's over it.
+- A carton's weight is at its center. It tips if that weight, together with its load, isn't inside
+  the outline of its contacts. A load on one carton presses straight under its own center. A load on
+  several presses at the middle of each contact, shifted by as much as it leans. That's an estimate,
+  and friction, wrap and braking aren't modeled.
+- The gap between goods is the shortest straight line, whatever is in between. Cartons that rest on
+  each other across the contact gap are touching.
+- A load that's off center names the carton that pulls it that way the hardest.
+- A plan is refused, with no verdict, if cartons overlap, an id is repeated, a name is blank or
+  unprintable, a field is unknown, or a carton is no taller than the contact gap.
+- A move keeps a carton upright, and may give it a quarter turn. Both of its places need a straight
+  way in, from above or from a side. While it's out, no carton may newly be crushed, unsupported or
+  tipping.
+- A carton may be suggested as a prop under another, but never as a counterweight on one that tips.
+- Places are tried on a 10 mm grid (300 steps, if that would be over 3 m), and lined up with the
+  edges and centers of the deck and of neighbors. A fix that exists only between those is missed,
+  which is why the command says that none "was found".
+- One move is suggested. Cartons with nothing above them are tried first, then those that a fault
+  names, then the lightest. It goes to the best supported place, then the one on the fewest cartons,
+  then one that needs no turn, then the nearest.
