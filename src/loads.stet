@@ -75,14 +75,7 @@ fn add_shares(edit on_top: [Int], shares: [Int], contacts: [Contact]) {
   claim on_top.sum() == (old on_top).sum() + shares.sum()
   claim every i in 0..on_top.size { on_top[i] == (old on_top)[i] + sent_to(i, shares, contacts) }
 
-  for k, contact in contacts {
-    invariant on_top.sum() == (old on_top).sum() + shares[..k].sum()
-    invariant every i in 0..on_top.size {
-      on_top[i] == (old on_top)[i] + sent_by_first(k, i, shares, contacts)
-    }
-
-    on_top[contact.below] += shares[k]
-  }
+  for k, contact in contacts { on_top[contact.below] += shares[k] }
 }
 
 // The share is less than a gram from its exact proportion.

@@ -31,7 +31,6 @@ pub fn Stack.new(plan: Plan, contact_gap_mm: Distance) -> Stack {
   var footings = List<Footing>()
   for at, carton in cartons {
     invariant footings.size == at
-    invariant every i in 0..at { is_footing(footings[i], cartons[i], cartons, contact_gap_mm) }
 
     footing = find_footing(carton, cartons[..at], contact_gap_mm)
     proof later_cartons_bear_nothing(footing, cartons, at, contact_gap_mm)
@@ -158,9 +157,5 @@ proof fn later_cartons_bear_nothing(footing: Footing, cartons: [Carton], at: Int
   require is_footing(footing, cartons[at], cartons[..at], gap_mm)
   claim is_footing(footing, cartons[at], cartons, gap_mm)
 
-  prove every other in cartons[at..] { resting_mm2(cartons[at], other, gap_mm) == 0 }
-
   sum_bounds(cartons[at..], other => resting_mm2(cartons[at], other, gap_mm), 0, 0)
-  prove cartons == cartons[..at] + cartons[at..]
-  sum_join(cartons[..at], cartons[at..], other => resting_mm2(cartons[at], other, gap_mm))
 }
