@@ -53,9 +53,9 @@ left corner of the deck.
 ## What's proved
 These hold of every report that `check` returns. The terms are defined in src/laws.stet.
 - The weight reaching the pallet equals the cartons' total weight, to the gram.
-- A carton that isn't in mid-air passes its weight and all of its load to exactly the cartons that
-  it rests on, each share within a gram of its proportion by contact area. A carton's load is all
-  that it's passed, and if that's over its rating, it's named as crushed and the answer is restack.
+- A carton that rests on others passes its weight and all of its load to exactly those cartons, each
+  share within a gram of its proportion by contact area. A carton's load is all that it's passed,
+  and if that's over its rating, it's named as crushed and the answer is restack.
 - In a plan that passes, every carton is supported, within the limits on overhang and height, and
   clear of the goods that it must be kept from.
 - After a suggested move, the plan has no faults, so no carton is unsupported. That holds because
@@ -68,8 +68,8 @@ These hold of every report that `check` returns. The terms are defined in src/la
   is also checked on every call.
 - That the search finds a move if there's one on its grid (see NOTES.md). On small random pallets,
   it's compared with trying every place, and the loads and faults are compared with a plain model.
-- That the order of the cartons doesn't matter, the report's table of loads, reading JSON, and the
-  wording.
+- That applying a move changes just that carton's place, which plans are refused, that the order of
+  the cartons doesn't matter, the report's table of loads, reading JSON, and the wording.
 
 ## Speed
 A verdict on 2,160 cartons takes about 10 ms. The search for a move took under half a second on mixed
