@@ -4,6 +4,7 @@
 // The stretch of one axis between two points.
 pub data Span { from: Int, to: Int }
 
+pub data Point { x: Int, y: Int }
 pub data Rect { x: Span, y: Span }
 pub data Block { x: Span, y: Span, z: Span }
 
@@ -20,6 +21,15 @@ pub fn Span.shared_with(self, other: Span) -> Span {
 }
 
 pub fn Rect.area(self) -> Int { @x.length() * @y.length() }
+
+pub fn Rect.corners(self) -> List<Point> {
+  [
+    Point { x: @x.from, y: @y.from },
+    Point { x: @x.from, y: @y.to },
+    Point { x: @x.to, y: @y.from },
+    Point { x: @x.to, y: @y.to },
+  ]
+}
 
 // Returns none if the two have no area in common, as when they only share an edge.
 pub fn Rect.shared_with(self, other: Rect) -> Rect? {

@@ -1,10 +1,9 @@
-import ./loads { pass_down }
 import ./samples { carton, plan_of }
 
 fn tipping_ids(cartons: [Carton]) -> List<Text> {
   stack = Stack(plan_of(cartons), 0)
   var ids = List<Text>()
-  for at, tips in find_tipping(stack, pass_down(stack)) {
+  for at, tips in find_tipping(stack) {
     if tips { ids.push(stack.cartons[at].id) }
   }
 
@@ -55,4 +54,17 @@ test "a lopsided load on a bridge doesn't tip posts that stand on the deck" {
     carton("bridge", 0, 0, 200, width: 1000),
     carton("cans", 0, 0, 400, width: 100, weight: 1_000_000_000),
   ]) == []
+}
+
+test "a column tips with its center exactly on the edge, though its parts' centers aren't whole" {
+  column = [
+    carton("post", 20, 10, 0, width: 10, depth: 10),
+    carton("beam", 20, 0, 200, width: 10, depth: 30, weight: 81),
+    carton("a", 10, 10, 400, width: 30, depth: 20, weight: 417),
+    carton("b", 0, 20, 600, width: 30, depth: 10, weight: 29),
+  ]
+
+  expect tipping_ids(column + [carton("c", 10, 10, 800, width: 20, depth: 30, weight: 51)]) == []
+  expect tipping_ids(column + [carton("c", 10, 10, 800, width: 20, depth: 30, weight: 52)])
+    == ["beam"]
 }
