@@ -13,6 +13,10 @@ SPEC.md is a brief, so these were decided here. The owner may want them otherwis
    load too, and is reported for overhang.
 4. **What is balance?** Two things: no carton tips off what it stands on, and the whole load's
    center of weight is near the pallet's center.
+5. **Should a lopsided load be divided by area for crushing too?** SPEC.md says by contact area, so
+   it is. But cans at one end of a bridge really put nearly all their weight on the post at that
+   end, which could be crushed in a plan that passes. Tipping does follow that leverage, since by
+   area alone it passed stacks that would fall.
 
 ## Rules that must always hold
 1. The weight reaching the pallet equals the cartons' total weight, to the gram.
@@ -29,8 +33,10 @@ SPEC.md is a brief, so these were decided here. The owner may want them otherwis
 - The deck is solid, and holds up only the part of a carton that's over it.
 - A carton's weight is at its center. It tips if that weight, together with its load, isn't inside
   the outline of its contacts. A load on one carton presses straight under its own center. A load on
-  several presses at the middle of each contact, shifted by as much as it leans. That's an estimate,
-  and friction, wrap and braking aren't modeled.
+  several is divided by area, and presses at the middle of each contact, shifted by as much as it
+  leans. If it leans too far for that, just enough of it goes to the contacts that it leans toward.
+  A center that's within a hair of the outline, too close for that division, counts as tipping.
+  Friction, wrap and braking aren't modeled.
 - The gap between goods is the shortest straight line, whatever is in between. Cartons that rest on
   each other across the contact gap are touching.
 - A load that's off center names the carton that pulls it that way the hardest.

@@ -1,39 +1,26 @@
 // Works out where a carton's weight and load press on the cartons under it. How far out a weight is
 // decides whether they tip, so none of that leverage may be lost on the way down.
 import ./geometry { Rect, Span }
-import ./plan { Carton }
+import ./lever { find_lever }
+import ./mass { Mass }
 import ./stack { Contact }
 
-// Weights here are in nanograms, so that even one gram can be divided finely.
-const ng_per_gram = 1_000_000_000
 const microns_per_mm = 1000
 
-// Some weights taken together. Its center is at (x_moment, y_moment) divided by ng, in millimeters,
-// which is left undivided so that it stays exact.
-pub data Mass { ng: i128 = 0, x_moment: i128 = 0, y_moment: i128 = 0 }
-
-pub fn Mass.of(carton: Carton) -> Mass {
-  ng = i128(carton.weight_g) * ng_per_gram
-  Mass {
-    ng,
-    x_moment: ng / 2 * (2 * carton.x_mm + carton.width_mm),
-    y_moment: ng / 2 * (2 * carton.y_mm + carton.depth_mm),
-  }
-}
-
-pub fn Mass.plus(self, other: Mass) -> Mass {
-  Mass {
-    ng: @ng + other.ng,
-    x_moment: @x_moment + other.x_moment,
-    y_moment: @y_moment + other.y_moment,
-  }
-}
-
-// Returns the part of a mass that presses on each contact.
+// Returns the part of a mass that presses on each contact. It's divided by area, unless it leans
+// too far for that to hold it. The parts add up to the mass if the contacts can hold it at all.
 pub fn press_on(contacts: [Contact], mass: Mass) -> List<Mass> {
   if contacts.is_empty() { return [] }
   patches = contacts.map(contact => contact.patch)
-  placed(mass, divide(mass.ng, patches.map(patch => i128(patch.area()))), patches)
+  areas = patches.map(patch => i128(patch.area()))
+  by_area = placed(mass, divide(mass.ng, areas), patches)
+  if Mass.total(by_area) == mass { return by_area }
+
+  lever = find_lever(mass, patches) else return by_area
+  var shares = divide(mass.ng - lever.left_ng - lever.right_ng, areas)
+  shares[lever.left] += lever.left_ng
+  shares[lever.right] += lever.right_ng
+  placed(mass, shares, patches)
 }
 
 // Divides an amount in proportion to the parts, and loses none of it.

@@ -1,7 +1,8 @@
 // Finds the cartons that would tip off what they stand on, along with the load that they carry.
 import ./geometry { Rect }
+import ./mass { Mass }
 import ./plan { Carton }
-import ./pressure { Mass, press_on }
+import ./pressure { press_on }
 import ./stack { Stack, find_footing }
 
 // Says for each carton whether it tips. One that nothing holds up has nothing to tip off.
@@ -12,10 +13,14 @@ pub fn find_tipping(stack: Stack) -> List<Bool> {
   var tips = List.filled(stack.cartons.size, false)
   for at in reverse 0..stack.cartons.size {
     patches = stack.patches(at)
-    tips[at] = not patches.is_empty() and not is_centered_within(masses[at], patches)
-
     contacts = stack.footings[at].contacts
-    for k, press in press_on(contacts, masses[at]) {
+    presses = press_on(contacts, masses[at])
+
+    // A center that's only a hair inside may be too close to the edge to divide, and then it tips.
+    is_borne = contacts.is_empty() or Mass.total(presses) == masses[at]
+    tips[at] = not patches.is_empty() and not (is_borne and is_centered_within(masses[at], patches))
+
+    for k, press in presses {
       masses[contacts[k].below] = masses[contacts[k].below].plus(press)
     }
   }

@@ -68,3 +68,19 @@ test "a column tips with its center exactly on the edge, though its parts' cente
   expect tipping_ids(column + [carton("c", 10, 10, 800, width: 20, depth: 30, weight: 52)])
     == ["beam"]
 }
+
+// The base ends at 480 mm. With 10 kg of cans, the center of all that it carries is there too.
+test "a lopsided load on a bridge tips the shelf that carries both of its posts" {
+  shelf = [
+    carton("base", 0, 0, 0, width: 480),
+    carton("shelf", 0, 0, 200, width: 600),
+    carton("left", 0, 0, 400, width: 300, weight: 500),
+    carton("right", 300, 0, 400, width: 300, weight: 500),
+    carton("lid", 0, 0, 600, width: 600, weight: 500),
+  ]
+
+  expect tipping_ids(shelf + [carton("cans", 450, 0, 800, width: 150, weight: 9999)]) == []
+  expect tipping_ids(
+    shelf + [carton("cans", 450, 0, 800, width: 150, weight: each(10_000, 20_000))]
+  ) == ["shelf"]
+}
