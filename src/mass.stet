@@ -1,4 +1,5 @@
 // Weights that know where their center is.
+import ./geometry { Rect }
 import ./plan { Carton }
 
 // They're in nanograms, so that even one gram can be divided finely.
@@ -9,12 +10,19 @@ const ng_per_gram = 1_000_000_000
 pub data Mass { ng: i128 = 0, x_moment: i128 = 0, y_moment: i128 = 0 }
 
 pub fn Mass.of(carton: Carton) -> Mass {
-  ng = i128(carton.weight_g) * ng_per_gram
+  Mass.centered_on(carton.block().footprint(), i128(carton.weight_g) * ng_per_gram)
+}
+
+pub fn Mass.centered_on(rect: Rect, ng: i128) -> Mass {
   Mass {
     ng,
-    x_moment: ng / 2 * (2 * carton.x_mm + carton.width_mm),
-    y_moment: ng / 2 * (2 * carton.y_mm + carton.depth_mm),
+    x_moment: ng * (rect.x.from + rect.x.to) / 2,
+    y_moment: ng * (rect.y.from + rect.y.to) / 2,
   }
+}
+
+pub fn Mass.shifted(self, x_moment: i128, y_moment: i128) -> Mass {
+  @plus(Mass { x_moment, y_moment })
 }
 
 pub fn Mass.plus(self, other: Mass) -> Mass {
