@@ -23,6 +23,30 @@ pub spec fn resting_mm2(upper: Carton, lower: Carton, gap_mm: Int) -> Int {
   if 0 <= upper.z_mm - top_mm(lower) <= gap_mm { shared_mm2(upper, lower) } else { 0 }
 }
 
+pub spec fn is_under(lower: Carton, upper: Carton) -> Bool {
+  top_mm(lower) <= upper.z_mm and shared_mm2(upper, lower) > 0
+}
+
+pub spec fn is_in_mid_air(carton: Carton, cartons: [Carton], gap_mm: Int) -> Bool {
+  carton.z_mm > gap_mm and every other in cartons { resting_mm2(carton, other, gap_mm) == 0 }
+}
+
+// Whether the lower carton is the highest one under the upper, or within the gap of that.
+pub spec fn would_catch(lower: Carton, upper: Carton, cartons: [Carton], gap_mm: Int) -> Bool {
+  is_under(lower, upper) and every other in cartons {
+    if is_under(other, upper) { top_mm(other) - top_mm(lower) <= gap_mm }
+  }
+}
+
+// A carton's weight goes onto those that it rests on, or from mid-air, those that it would land on.
+pub spec fn weighs_on(upper: Carton, lower: Carton, cartons: [Carton], gap_mm: Int) -> Bool {
+  if is_in_mid_air(upper, cartons, gap_mm) {
+    would_catch(lower, upper, cartons, gap_mm)
+  } else {
+    resting_mm2(upper, lower, gap_mm) > 0
+  }
+}
+
 pub spec fn on_cartons_mm2(carton: Carton, others: [Carton], gap_mm: Int) -> Int {
   others.sum(other => resting_mm2(carton, other, gap_mm))
 }

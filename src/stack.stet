@@ -1,6 +1,8 @@
 // Finds what rests on what.
 import ./geometry { Rect }
-import ./laws { on_cartons_mm2, resting_mm2, shared_mm2, top_mm }
+import ./laws {
+  is_in_mid_air, is_under, on_cartons_mm2, resting_mm2, shared_mm2, top_mm, weighs_on,
+}
 import ./plan { Carton, Distance, Pallet, Plan }
 
 // `below` is a position in the stack's cartons, and `patch` is where the two footprints meet.
@@ -123,10 +125,6 @@ pub spec fn Stack.is_built_from(self, plan: Plan, gap_mm: Int) -> Bool {
 
 pub spec fn total_area(contacts: [Contact]) -> Int { contacts.sum(contact => contact.patch.area()) }
 
-spec fn is_under(lower: Carton, upper: Carton) -> Bool {
-  top_mm(lower) <= upper.z_mm and shared_mm2(upper, lower) > 0
-}
-
 // Each contact is with a different carton under this one, over all the area that the two share.
 spec fn are_contacts(contacts: [Contact], carton: Carton, others: [Carton]) -> Bool {
   (every contact in contacts {
@@ -136,19 +134,18 @@ spec fn are_contacts(contacts: [Contact], carton: Carton, others: [Carton]) -> B
   }) and every k in 1..contacts.size { contacts[k - 1].below < contacts[k].below }
 }
 
-// A carton floats if it rests on nothing and is too high for the deck. Otherwise its contacts are
-// exactly the cartons that it rests on.
+// A carton's contacts are exactly the cartons that it weighs on.
 pub spec fn is_footing(footing: Footing, carton: Carton, others: [Carton], gap_mm: Int) -> Bool {
   are_contacts(footing.contacts, carton, others)
-    and footing.is_floating
-      == (carton.z_mm > gap_mm
-        and every other in others { resting_mm2(carton, other, gap_mm) == 0 })
+    and footing.is_floating == is_in_mid_air(carton, others, gap_mm)
     and (footing.is_floating
-      or (total_area(footing.contacts) == on_cartons_mm2(carton, others, gap_mm)
-        and every j in 0..others.size {
-          footing.contacts.any(contact => contact.below == j)
-            == (resting_mm2(carton, others[j], gap_mm) > 0)
-        }))
+      or total_area(footing.contacts) == on_cartons_mm2(carton, others, gap_mm))
+    and (every j in 0..others.size {
+      footing.contacts.any(contact => contact.below == j)
+        == weighs_on(carton, others[j], others, gap_mm)
+    })
+    // Weight never skips the cartons beneath it and goes straight to the pallet.
+    and (footing.contacts.size > 0 or every other in others { not is_under(other, carton) })
 }
 
 proof fn later_cartons_bear_nothing(footing: Footing, cartons: [Carton], at: Int, gap_mm: Int) {
