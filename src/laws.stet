@@ -123,3 +123,26 @@ pub spec fn is_well_placed(carton: Carton, plan: Plan, rules: Rules) -> Bool {
     and is_low_enough(carton, rules)
     and is_separated(carton, plan.cartons, rules)
 }
+
+pub spec fn is_in_same_space(a: Carton, b: Carton) -> Bool {
+  shared_mm2(a, b) > 0 and shared_mm(a.z_mm, a.height_mm, b.z_mm, b.height_mm) > 0
+}
+
+pub spec fn lists_all_goods(rules: Rules) -> Bool {
+  (every rule in rules.keep_apart { rules.goods.has(rule.goods) and rules.goods.has(rule.from) })
+    and every rule in rules.never_above {
+      rules.goods.has(rule.goods) and rules.goods.has(rule.over)
+    }
+}
+
+pub spec fn can_exist(cartons: [Carton], rules: Rules) -> Bool {
+  every at, carton in cartons {
+    rules.goods.has(carton.goods) and carton.height_mm > rules.contact_gap_mm and every j in 0..at {
+      cartons[j].id != carton.id and not is_in_same_space(cartons[j], carton)
+    }
+  }
+}
+
+pub spec fn can_be_judged(plan: Plan, rules: Rules) -> Bool {
+  lists_all_goods(rules) and can_exist(plan.cartons, rules)
+}

@@ -1,6 +1,7 @@
 // What the library is given: a pallet's stacking plan, and the warehouse's rules.
 import json { Json }
 import ./geometry { Block, Rect, Span }
+import ./laws { can_be_judged, can_exist, is_in_same_space, lists_all_goods }
 
 // These limits, 100 meters and 1,000 tonnes, are only there to keep the arithmetic exact.
 const max_mm = 100_000
@@ -92,10 +93,17 @@ pub Invalid is Shown {
 
 // Returns the first reason that the plan can't be judged by these rules, if there is one.
 pub fn Plan.problem(self, rules: Rules) -> Invalid? {
+  claim (result is none) == can_be_judged(self, rules)
+
   if rules.unlisted_goods() is some(goods) { return :unknown_goods_in_rule(goods) }
 
   var ids = Set<Text>()
   for at, carton in @cartons {
+    invariant can_exist(@cartons[..at], rules)
+    invariant every id: Text {
+      ids.has(id) == any j in 0..at { @cartons[j].id == id }
+    }
+
     if not rules.goods.has(carton.goods) { return :unknown_goods(carton.id, carton.goods) }
     if ids.has(carton.id) { return :repeated_id(carton.id) }
     ids.add(carton.id)
@@ -104,6 +112,10 @@ pub fn Plan.problem(self, rules: Rules) -> Invalid? {
     if carton.height_mm <= rules.contact_gap_mm { return :too_thin(carton.id) }
 
     block = carton.block()
+    prove every other in @cartons {
+      other.block().overlaps(block) == is_in_same_space(other, carton)
+    }
+
     if @cartons[..at].first_where(other => other.block().overlaps(block)) is some(other) {
       return :same_space(other.id, carton.id)
     }
@@ -113,8 +125,17 @@ pub fn Plan.problem(self, rules: Rules) -> Invalid? {
 }
 
 fn Rules.unlisted_goods(self) -> Text? {
-  var named = List<Name>()
-  for rule in @keep_apart { named.extend([rule.goods, rule.from]) }
-  for rule in @never_above { named.extend([rule.goods, rule.over]) }
-  named.first_where(goods => not @goods.has(goods))
+  claim (result is none) == lists_all_goods(self)
+
+  for rule in @keep_apart {
+    if not @goods.has(rule.goods) { return rule.goods }
+    if not @goods.has(rule.from) { return rule.from }
+  }
+
+  for rule in @never_above {
+    if not @goods.has(rule.goods) { return rule.goods }
+    if not @goods.has(rule.over) { return rule.over }
+  }
+
+  none
 }

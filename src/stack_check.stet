@@ -2,7 +2,7 @@
 import json { Json }
 import ./faults { Fault }
 import ./judging { Judgment, judge }
-import ./laws { is_well_placed }
+import ./laws { can_be_judged, is_well_placed }
 import ./moves { Move, held_up_by, is_fix }
 import ./plan { Invalid, Plan, Rules }
 import ./search { find_fix }
@@ -32,7 +32,7 @@ pub Report is Json
 pub fn check(plan: Plan, rules: Rules) -> Report fails Invalid {
   spec judged = judge(plan, rules)
 
-  claim fails == (plan.problem(rules) is not none)
+  claim fails == not can_be_judged(plan, rules)
   claim if succeeds { (result.verdict is :pass) == result.faults.is_empty() }
 
   // The weight reaching the pallet equals the cartons' total weight, to the gram.
