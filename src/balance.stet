@@ -1,13 +1,28 @@
 // Checks that the whole load's center of weight is near the pallet's center.
 import ./faults { Fault, OffCenter, Side }
+import ./laws { is_balanced, leans_past, offset_half_mm }
 import ./plan { Carton, Pallet }
 
 // The weight of some cartons, and how hard they pull the pallet to the right and to the back.
 pub data Lean { grams: Int = 0, right: i128 = 0, back: i128 = 0 }
 
 pub fn Lean.of(cartons: [Carton], pallet: Pallet) -> Lean {
+  claim result.grams == cartons.sum(carton => carton.weight_g)
+  claim every side: Side {
+    result.toward(side) == cartons.sum(each => each.weight_g * offset_half_mm(each, pallet, side))
+  }
+
   var lean = Lean {}
-  for carton in cartons { lean = lean.plus(carton, pallet) }
+  for at, carton in cartons {
+    invariant lean.grams == cartons[..at].sum(each => each.weight_g)
+    invariant every side: Side {
+      lean.toward(side)
+        == cartons[..at].sum(each => each.weight_g * offset_half_mm(each, pallet, side))
+    }
+
+    lean = lean.plus(carton, pallet)
+  }
+
   lean
 }
 
@@ -19,15 +34,18 @@ pub fn Lean.plus(self, carton: Carton, pallet: Pallet) -> Lean {
   }
 }
 
-// Returns how far the center of weight is toward this side, rounded up, if that's too far.
-fn Lean.excess_mm(self, side: Side, max_off_center_mm: Int) -> Int? {
-  toward = match side {
+fn Lean.toward(self, side: Side) -> i128 {
+  match side {
     :left => -@right
     :right => @right
     :front => -@back
     :back => @back
   }
+}
 
+// Returns how far the center of weight is toward this side, rounded up, if that's too far.
+fn Lean.excess_mm(self, side: Side, max_off_center_mm: Int) -> Int? {
+  toward = @toward(side)
   per_mm = i128(@grams) * 2
   if toward <= per_mm * max_off_center_mm { return none }
   Int((toward + per_mm - 1) / per_mm)
@@ -50,6 +68,8 @@ fn pull(carton: Carton, pallet: Pallet, side: Side) -> Int {
 }
 
 pub fn balance_faults(cartons: [Carton], pallet: Pallet, max_off_center_mm: Int) -> List<Fault> {
+  claim result.is_empty() == is_balanced(cartons, pallet, max_off_center_mm)
+
   lean = Lean.of(cartons, pallet)
   var faults = List<Fault>()
   for side in Side.all {

@@ -2,7 +2,7 @@
 import ./balance { balance_faults }
 import ./faults { Crushed, Fault, Overhang, Side, Tipping, TooTall, Unsupported }
 import ./geometry { Rect }
-import ./laws { is_low_enough, is_well_placed, is_within_edges, resting_mm2 }
+import ./laws { is_balanced, is_low_enough, is_well_placed, is_within_edges, resting_mm2 }
 import ./loads { Loads, is_passed_down, pass_down }
 import ./plan { Carton, Pallet, Plan, Rules }
 import ./separation { separation_faults }
@@ -16,6 +16,10 @@ pub fn judge(plan: Plan, rules: Rules) -> Judgment {
   claim result.is_true_to(plan, rules)
   claim if result.faults.is_empty() {
     every carton in plan.cartons { is_well_placed(carton, plan, rules) }
+  }
+
+  claim if result.faults.is_empty() {
+    is_balanced(plan.cartons, plan.pallet, rules.max_off_center_mm)
   }
 
   stack = Stack(plan, rules.contact_gap_mm)

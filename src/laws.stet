@@ -1,5 +1,6 @@
 // The terms that the claims are stated in. They're written from the spec, on a plan's own numbers,
 // and share nothing with the code that they judge.
+import ./faults { Side }
 import ./plan { Carton, KeepApart, NeverAbove, Pallet, Plan, Rules }
 
 spec fn shared_mm(from: Int, size: Int, other_from: Int, other_size: Int) -> Int {
@@ -122,6 +123,29 @@ pub spec fn is_well_placed(carton: Carton, plan: Plan, rules: Rules) -> Bool {
     and is_within_edges(carton, plan.pallet, rules)
     and is_low_enough(carton, rules)
     and is_separated(carton, plan.cartons, rules)
+}
+
+// How far a carton's center is from the pallet's toward one side, in half millimeters.
+pub spec fn offset_half_mm(carton: Carton, pallet: Pallet, side: Side) -> Int {
+  match side {
+    :left => pallet.width_mm - (2 * carton.x_mm + carton.width_mm)
+    :right => 2 * carton.x_mm + carton.width_mm - pallet.width_mm
+    :front => pallet.depth_mm - (2 * carton.y_mm + carton.depth_mm)
+    :back => 2 * carton.y_mm + carton.depth_mm - pallet.depth_mm
+  }
+}
+
+// Whether the cartons' center of weight is more than this far toward one side.
+pub spec fn leans_past(cartons: [Carton], pallet: Pallet, side: Side, mm: Int) -> Bool {
+  cartons.sum(carton => carton.weight_g * offset_half_mm(carton, pallet, side))
+    > 2 * mm * cartons.sum(carton => carton.weight_g)
+}
+
+pub spec fn is_balanced(cartons: [Carton], pallet: Pallet, max_mm: Int) -> Bool {
+  not leans_past(cartons, pallet, :left, max_mm)
+    and not leans_past(cartons, pallet, :right, max_mm)
+    and not leans_past(cartons, pallet, :front, max_mm)
+    and not leans_past(cartons, pallet, :back, max_mm)
 }
 
 pub spec fn is_in_same_space(a: Carton, b: Carton) -> Bool {

@@ -2,7 +2,7 @@
 import json { Json }
 import ./faults { Fault }
 import ./judging { Judgment, judge }
-import ./laws { can_be_judged, is_well_placed }
+import ./laws { can_be_judged, is_balanced, is_well_placed }
 import ./moves { Move, held_up_by, is_fix }
 import ./plan { Invalid, Plan, Rules }
 import ./search { find_fix }
@@ -48,6 +48,11 @@ pub fn check(plan: Plan, rules: Rules) -> Report fails Invalid {
   // A pallet that passes has no carton that's unsupported, out of bounds or by the wrong goods.
   claim if succeeds and result.verdict is :pass {
     every carton in plan.cartons { is_well_placed(carton, plan, rules) }
+  }
+
+  // Its center of weight is near the pallet's.
+  claim if succeeds and result.verdict is :pass {
+    is_balanced(plan.cartons, plan.pallet, rules.max_off_center_mm)
   }
 
   // No move is suggested unless it has been checked in full.
