@@ -22,6 +22,8 @@ pub fn Span.shared_with(self, other: Span) -> Span {
 
 pub fn Rect.area(self) -> Int { @x.length() * @y.length() }
 
+pub spec fn Rect.has_area(self) -> Bool { @x.from < @x.to and @y.from < @y.to }
+
 pub fn Rect.corners(self) -> List<Point> {
   [
     Point { x: @x.from, y: @y.from },

@@ -1,4 +1,5 @@
 // Weights that know where their center is.
+import ./equilibrium { Burden }
 import ./geometry { Rect }
 import ./plan { Carton }
 
@@ -37,4 +38,8 @@ pub fn Mass.total(parts: [Mass]) -> Mass {
   var total = Mass {}
   for part in parts { total = total.plus(part) }
   total
+}
+
+pub spec fn Mass.burden(self) -> Burden {
+  Burden { ng: @ng, x_moment: @x_moment, y_moment: @y_moment }
 }
