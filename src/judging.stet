@@ -24,7 +24,7 @@ pub fn judge(plan: Plan, rules: Rules) -> Judgment {
 
   stack = Stack(plan, rules.contact_gap_mm)
   loads = pass_down(stack)
-  tips = find_tipping(stack)
+  tips = find_tipping(stack).tips
   var faults = List<Fault>()
   for at, carton in stack.cartons {
     invariant every i in 0..at { names_if_crushed(faults, stack.cartons[i], loads.on_top[i]) }

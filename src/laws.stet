@@ -1,6 +1,7 @@
 // The terms that the claims are stated in. They're written from the spec, on a plan's own numbers,
 // and share nothing with the code that they judge.
 import ./faults { Side }
+import ./geometry { Rect, Span }
 import ./plan { Carton, KeepApart, NeverAbove, Pallet, Plan, Rules }
 
 spec fn shared_mm(from: Int, size: Int, other_from: Int, other_size: Int) -> Int {
@@ -13,6 +14,21 @@ pub spec fn shared_mm2(a: Carton, b: Carton) -> Int {
 
   shared_mm(a.x_mm, a.width_mm, b.x_mm, b.width_mm)
     * shared_mm(a.y_mm, a.depth_mm, b.y_mm, b.depth_mm)
+}
+
+// Where that area is.
+pub spec fn overlap(a: Carton, b: Carton) -> Rect {
+  Rect {
+    x: Span { from: max(a.x_mm, b.x_mm), to: min(a.x_mm + a.width_mm, b.x_mm + b.width_mm) },
+    y: Span { from: max(a.y_mm, b.y_mm), to: min(a.y_mm + a.depth_mm, b.y_mm + b.depth_mm) },
+  }
+}
+
+pub spec fn over_deck(a: Carton, pallet: Pallet) -> Rect {
+  Rect {
+    x: Span { from: max(a.x_mm, 0), to: min(a.x_mm + a.width_mm, pallet.width_mm) },
+    y: Span { from: max(a.y_mm, 0), to: min(a.y_mm + a.depth_mm, pallet.depth_mm) },
+  }
 }
 
 pub spec fn top_mm(carton: Carton) -> Int { carton.z_mm + carton.height_mm }
@@ -157,6 +173,11 @@ pub spec fn lists_all_goods(rules: Rules) -> Bool {
     and every rule in rules.never_above {
       rules.goods.has(rule.goods) and rules.goods.has(rule.over)
     }
+}
+
+// Otherwise a carton could rest on the deck and on another carton at once.
+pub spec fn are_thicker_than(cartons: [Carton], gap_mm: Int) -> Bool {
+  every carton in cartons { carton.height_mm > gap_mm }
 }
 
 pub spec fn can_exist(cartons: [Carton], rules: Rules) -> Bool {

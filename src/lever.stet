@@ -12,6 +12,10 @@ data Corner { patch: Size, at: Point, turn: i128 }
 // Finds the least weight that balances the lean when it's put on two corners, one on each side,
 // with the rest spread by area. Returns none if there's no lean, or the center is past the outline.
 pub fn find_lever(mass: Mass, patches: [Rect]) -> Lever? {
+  claim if result is some(lever) {
+    lever.left_ng >= 0 and lever.right_ng >= 0 and lever.left_ng + lever.right_ng <= mass.ng
+  }
+
   middle = middle_half_mm(patches)
   lean_x = 2 * mass.x_moment - mass.ng * middle.x
   lean_y = 2 * mass.y_moment - mass.ng * middle.y
@@ -33,6 +37,10 @@ pub fn find_lever(mass: Mass, patches: [Rect]) -> Lever? {
 
 // Floats only rank the pairs, since a sheet on a whole layer has tens of thousands.
 fn best_pair(corners: [Corner]) -> (Corner, Corner)? {
+  claim if result is some((left, right)) {
+    right.turn <= 0 <= left.turn and opening(left, right) > 0
+  }
+
   rights = corners.filter(corner => corner.turn <= 0).map(corner => (corner, F64(corner.turn)))
   var best: (Corner, Corner)? = none, least_ng = F64.infinity()
   for left in corners {

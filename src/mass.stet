@@ -1,5 +1,5 @@
 // Weights that know where their center is.
-import ./equilibrium { Burden }
+import ./equilibrium { Burden, no_burden, own_weight }
 import ./geometry { Rect }
 import ./plan { Carton }
 
@@ -11,6 +11,8 @@ const ng_per_gram = 1_000_000_000
 pub data Mass { ng: i128 = 0, x_moment: i128 = 0, y_moment: i128 = 0 }
 
 pub fn Mass.of(carton: Carton) -> Mass {
+  claim result.burden() == own_weight(carton)
+
   Mass.centered_on(carton.block().footprint(), i128(carton.weight_g) * ng_per_gram)
 }
 
@@ -35,11 +37,23 @@ pub fn Mass.plus(self, other: Mass) -> Mass {
 }
 
 pub fn Mass.total(parts: [Mass]) -> Mass {
+  claim result.burden() == total_burden(parts)
+
   var total = Mass {}
-  for part in parts { total = total.plus(part) }
+  for k, part in parts {
+    invariant total.burden() == total_burden(parts[..k])
+
+    total = total.plus(part)
+  }
+
   total
 }
 
 pub spec fn Mass.burden(self) -> Burden {
   Burden { ng: @ng, x_moment: @x_moment, y_moment: @y_moment }
+}
+
+pub spec fn total_burden(parts: [Mass]) -> Burden {
+  last = parts.last() else return no_burden()
+  total_burden(parts[..parts.size - 1]).plus(last.burden())
 }

@@ -1,7 +1,8 @@
 // Finds what rests on what.
 import ./geometry { Rect }
 import ./laws {
-  is_in_mid_air, is_under, on_cartons_mm2, resting_mm2, shared_mm2, top_mm, weighs_on,
+  is_in_mid_air, is_under, on_cartons_mm2, on_deck_mm2, over_deck, overlap, resting_mm2, shared_mm2,
+  top_mm, weighs_on,
 }
 import ./plan { Carton, Distance, Pallet, Plan }
 
@@ -91,7 +92,7 @@ fn highest_top_under(carton: Carton, others: [Carton]) -> Int {
 
 fn shared_patch(a: Carton, b: Carton) -> Rect? {
   claim (result is none) == (shared_mm2(a, b) == 0)
-  claim if result is some(patch) { patch.area() == shared_mm2(a, b) }
+  claim if result is some(patch) { patch == overlap(a, b) and patch.area() == shared_mm2(a, b) }
 
   a.block().footprint().shared_with(b.block().footprint())
 }
@@ -104,6 +105,8 @@ pub fn Footing.patches(self, base: Rect, pallet: Pallet) -> List<Rect> {
 }
 
 pub fn Stack.patches(self, at: Size) -> List<Rect> {
+  claim if at < @cartons.size { @has_patches(at, result) }
+
   @footings[at].patches(@cartons[at].block().footprint(), @pallet)
 }
 
@@ -119,8 +122,28 @@ pub fn Stack.resting_on(self, at: Size) -> List<Size> {
 
 pub spec fn Stack.is_built_from(self, plan: Plan, gap_mm: Int) -> Bool {
   @pallet == plan.pallet
+    and @contact_gap_mm == gap_mm
     and is_permutation(@cartons, plan.cartons)
-    and every at in 0..@cartons.size { is_footing(@footings[at], @cartons[at], @cartons, gap_mm) }
+    and @has_true_footings()
+}
+
+pub spec fn Stack.has_true_footings(self) -> Bool {
+  every at in 0..@cartons.size {
+    is_footing(@footings[at], @cartons[at], @cartons, @contact_gap_mm)
+  }
+}
+
+pub spec fn Stack.has_patches(self, at: Int, patches: [Rect]) -> Bool {
+  require 0 <= at < @cartons.size
+
+  footing = @footings[at]
+  on_deck = over_deck(@cartons[at], @pallet)
+  if footing.is_floating { return patches.size == 0 }
+  if footing.contacts.size > 0 {
+    return patches == footing.contacts.map(contact => contact.patch)
+  }
+
+  if on_deck.has_area() { patches == [on_deck] } else { patches.size == 0 }
 }
 
 pub spec fn total_area(contacts: [Contact]) -> Int { contacts.sum(contact => contact.patch.area()) }
@@ -130,6 +153,7 @@ spec fn are_contacts(contacts: [Contact], carton: Carton, others: [Carton]) -> B
   (every contact in contacts {
     contact.below < others.size
       and is_under(others[contact.below], carton)
+      and contact.patch == overlap(carton, others[contact.below])
       and contact.patch.area() == shared_mm2(carton, others[contact.below])
   }) and every k in 1..contacts.size { contacts[k - 1].below < contacts[k].below }
 }

@@ -3,7 +3,7 @@ import ./samples { carton, plan_of }
 fn tipping_ids(cartons: [Carton]) -> List<Text> {
   stack = Stack(plan_of(cartons), 0)
   var ids = List<Text>()
-  for at, tips in find_tipping(stack) {
+  for at, tips in find_tipping(stack).tips {
     if tips { ids.push(stack.cartons[at].id) }
   }
 
