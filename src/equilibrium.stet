@@ -145,6 +145,11 @@ pub spec fn Forces.let_stand(self, at: Int) -> Bool {
       or passed_on_by(at, @presses) == @burden(at))
 }
 
+// The whole stack is at rest, with no friction, wrap or glue to help it.
+pub spec fn Forces.hold_all_still(self) -> Bool {
+  @are_possible() and every at in 0..@cartons.size { @let_stand(at) }
+}
+
 // One that nothing holds up has nothing to tip off.
 pub spec fn Forces.tip(self, at: Int) -> Bool {
   require 0 <= at < @cartons.size

@@ -1,19 +1,28 @@
 // Holds a plan against the warehouse's rules.
 import ./balance { balance_faults }
+import ./equilibrium { Forces, Press }
 import ./faults { Crushed, Fault, Overhang, Side, Tipping, TooTall, Unsupported }
 import ./geometry { Rect }
-import ./laws { is_balanced, is_low_enough, is_well_placed, is_within_edges, resting_mm2 }
+import ./laws {
+  are_thicker_than, is_balanced, is_low_enough, is_well_placed, is_within_edges, resting_mm2,
+}
 import ./loads { Loads, is_passed_down, pass_down }
 import ./plan { Carton, Pallet, Plan, Rules }
 import ./separation { separation_faults }
 import ./stack { Stack }
-import ./tipping { find_tipping }
+import ./tipping { Steadiness, find_tipping, forces_in }
 
-pub data Judgment { stack: Stack, loads: Loads, faults: List<Fault> }
+pub data Judgment {
+  stack: Stack,
+  loads: Loads,
+  presses: ProofOnly<List<Press>>,
+  faults: List<Fault>,
+}
 
 // Finds every fault. They're listed from the bottom of the stack up, and then the pallet's balance.
 pub fn judge(plan: Plan, rules: Rules) -> Judgment {
   claim result.is_true_to(plan, rules)
+  claim if are_thicker_than(plan.cartons, rules.contact_gap_mm) { result.names_all_that_tip() }
   claim if result.faults.is_empty() {
     every carton in plan.cartons { is_well_placed(carton, plan, rules) }
   }
@@ -22,12 +31,17 @@ pub fn judge(plan: Plan, rules: Rules) -> Judgment {
     is_balanced(plan.cartons, plan.pallet, rules.max_off_center_mm)
   }
 
+  claim if result.faults.is_empty() and are_thicker_than(plan.cartons, rules.contact_gap_mm) {
+    result.forces().hold_all_still()
+  }
+
   stack = Stack(plan, rules.contact_gap_mm)
   loads = pass_down(stack)
-  tips = find_tipping(stack).tips
+  Steadiness { tips, presses } = find_tipping(stack)
   var faults = List<Fault>()
   for at, carton in stack.cartons {
     invariant every i in 0..at { names_if_crushed(faults, stack.cartons[i], loads.on_top[i]) }
+    invariant every i in 0..at { not tips[i] or is_named_tipping(faults, stack.cartons[i]) }
     invariant if faults.is_empty() {
       every i in 0..at { is_well_placed(stack.cartons[i], plan, rules) }
     }
@@ -38,7 +52,7 @@ pub fn judge(plan: Plan, rules: Rules) -> Judgment {
   }
 
   faults.append(balance_faults(stack.cartons, plan.pallet, rules.max_off_center_mm))
-  Judgment { stack, loads, faults }
+  Judgment { stack, loads, presses, faults }
 }
 
 // The faults that depend only on where cartons are, and not on what they weigh.
@@ -138,4 +152,17 @@ spec fn names_if_crushed(faults: [Fault], carton: Carton, load_g: Int) -> Bool {
   load_g <= carton.max_load_g or any fault in faults {
     fault is :crushed(f) and f.carton == carton.id and f.load_g == load_g
   }
+}
+
+pub spec fn Judgment.forces(self) -> Forces { forces_in(@stack, @presses) }
+
+// The cartons could really press on each other this way, and every one that it tips is named.
+pub spec fn Judgment.names_all_that_tip(self) -> Bool {
+  @forces().are_possible() and every at, carton in @stack.cartons {
+    @forces().are_fair_to(at) and (not @forces().tip(at) or is_named_tipping(@faults, carton))
+  }
+}
+
+spec fn is_named_tipping(faults: [Fault], carton: Carton) -> Bool {
+  any fault in faults { fault is :tipping(f) and f.carton == carton.id }
 }

@@ -50,6 +50,9 @@ pub fn check(plan: Plan, rules: Rules) -> Report fails Invalid {
     every carton in plan.cartons { is_well_placed(carton, plan, rules) }
   }
 
+  // Nothing in it would fall.
+  claim if succeeds and result.verdict is :pass { judged.forces().hold_all_still() }
+
   // Its center of weight is near the pallet's.
   claim if succeeds and result.verdict is :pass {
     is_balanced(plan.cartons, plan.pallet, rules.max_off_center_mm)
