@@ -69,6 +69,11 @@ fn pull(carton: Carton, pallet: Pallet, side: Side) -> Int {
 
 pub fn balance_faults(cartons: [Carton], pallet: Pallet, max_off_center_mm: Int) -> List<Fault> {
   claim result.is_empty() == is_balanced(cartons, pallet, max_off_center_mm)
+  claim every fault in result {
+    fault is :off_center(f)
+      and leans_past(cartons, pallet, f.side, max_off_center_mm)
+      and any carton in cartons { carton.id == f.carton }
+  }
 
   lean = Lean.of(cartons, pallet)
   var faults = List<Fault>()

@@ -99,6 +99,8 @@ pub spec fn is_held(
   pallet: Pallet,
   gap_mm: Int,
 ) -> Bool {
+  opaque
+
   every toward: Direction {
     if is_direction(toward) { is_backed(toward, burden, carton, cartons, pallet, gap_mm) }
   }
@@ -110,6 +112,8 @@ pub spec fn rests_on_something(
   pallet: Pallet,
   gap_mm: Int,
 ) -> Bool {
+  opaque
+
   on_deck_mm2(carton, pallet, gap_mm) > 0
     or any other in cartons { resting_mm2(carton, other, gap_mm) > 0 }
 }

@@ -1,10 +1,11 @@
 // Holds a plan against the warehouse's rules.
 import ./balance { balance_faults }
-import ./equilibrium { Forces, Press }
+import ./blame { is_misplacing, is_real }
+import ./equilibrium { Forces, Press, rests_on_something }
 import ./faults { Crushed, Fault, Overhang, Side, Tipping, TooTall, Unsupported }
-import ./geometry { Rect }
 import ./laws {
-  are_thicker_than, is_balanced, is_low_enough, is_well_placed, is_within_edges, resting_mm2,
+  are_thicker_than, is_balanced, is_low_enough, is_supported, is_well_placed, is_within_edges,
+  leans_past, resting_mm2,
 }
 import ./loads { Loads, is_passed_down, pass_down }
 import ./plan { Carton, Pallet, Plan, Rules }
@@ -22,7 +23,10 @@ pub data Judgment {
 // Finds every fault. They're listed from the bottom of the stack up, and then the pallet's balance.
 pub fn judge(plan: Plan, rules: Rules) -> Judgment {
   claim result.is_true_to(plan, rules)
-  claim if are_thicker_than(plan.cartons, rules.contact_gap_mm) { result.names_all_that_tip() }
+  claim if are_thicker_than(plan.cartons, rules.contact_gap_mm) {
+    result.names_all_that_fall(plan, rules) and result.has_only_real_faults(plan, rules)
+  }
+
   claim if result.faults.is_empty() {
     every carton in plan.cartons { is_well_placed(carton, plan, rules) }
   }
@@ -31,17 +35,24 @@ pub fn judge(plan: Plan, rules: Rules) -> Judgment {
     is_balanced(plan.cartons, plan.pallet, rules.max_off_center_mm)
   }
 
-  claim if result.faults.is_empty() and are_thicker_than(plan.cartons, rules.contact_gap_mm) {
-    result.forces().hold_all_still()
-  }
-
   stack = Stack(plan, rules.contact_gap_mm)
   loads = pass_down(stack)
   Steadiness { tips, presses } = find_tipping(stack)
   var faults = List<Fault>()
   for at, carton in stack.cartons {
     invariant every i in 0..at { names_if_crushed(faults, stack.cartons[i], loads.on_top[i]) }
-    invariant every i in 0..at { not tips[i] or is_named_tipping(faults, stack.cartons[i]) }
+    invariant every i in 0..at {
+      names_if_falling(faults, stack.cartons[i], tips[i], plan, rules)
+    }
+
+    invariant if are_thicker_than(plan.cartons, rules.contact_gap_mm) {
+      every fault in faults {
+        any i in 0..at {
+          is_real(fault, stack.cartons[i], loads.on_top[i], tips[i], plan, rules)
+        }
+      }
+    }
+
     invariant if faults.is_empty() {
       every i in 0..at { is_well_placed(stack.cartons[i], plan, rules) }
     }
@@ -51,6 +62,7 @@ pub fn judge(plan: Plan, rules: Rules) -> Judgment {
     faults.append(placing_faults(stack, at, plan, rules))
   }
 
+  proof lean_ignores_order(stack.cartons, plan.cartons, plan.pallet)
   faults.append(balance_faults(stack.cartons, plan.pallet, rules.max_off_center_mm))
   Judgment { stack, loads, presses, faults }
 }
@@ -59,15 +71,14 @@ pub fn judge(plan: Plan, rules: Rules) -> Judgment {
 fn placing_faults(stack: Stack, at: Size, plan: Plan, rules: Rules) -> List<Fault> {
   proved require at < stack.cartons.size and stack.is_built_from(plan, rules.contact_gap_mm)
   claim if result.is_empty() { is_well_placed(stack.cartons[at], plan, rules) }
+  claim names_if_falling(result, stack.cartons[at], false, plan, rules)
+  claim if are_thicker_than(plan.cartons, rules.contact_gap_mm) {
+    every fault in result { is_misplacing(fault, stack.cartons[at], plan, rules) }
+  }
 
   carton = stack.cartons[at]
-  proof permutation_sum(
-    stack.cartons,
-    plan.cartons,
-    other => resting_mm2(carton, other, rules.contact_gap_mm),
-  )
   var faults = List<Fault>()
-  if support_fault(carton, stack.patches(at), rules) is some(fault) { faults.push(fault) }
+  if support_fault(stack, at, plan, rules) is some(fault) { faults.push(fault) }
   if overhang_fault(carton, plan.pallet, rules) is some(fault) { faults.push(fault) }
   if height_fault(carton, rules) is some(fault) { faults.push(fault) }
   faults + separation_faults(carton, stack.cartons, rules)
@@ -90,8 +101,24 @@ pub fn is_held_enough(held_mm2: Int, base_mm2: Int, rules: Rules) -> Bool {
   held_mm2 > 0 and held_mm2 * 100 >= base_mm2 * rules.min_support_percent
 }
 
-fn support_fault(carton: Carton, patches: [Rect], rules: Rules) -> Fault? {
-  held_mm2 = patches.sum(patch => patch.area())
+fn support_fault(stack: Stack, at: Size, plan: Plan, rules: Rules) -> Fault? {
+  proved require at < stack.cartons.size and stack.is_built_from(plan, rules.contact_gap_mm)
+  claim if result is none { is_supported(stack.cartons[at], plan, rules) }
+  claim if result is some(fault) {
+    fault is :unsupported(f) and f.carton == stack.cartons[at].id
+  }
+
+  claim if result is not none and are_thicker_than(plan.cartons, rules.contact_gap_mm) {
+    not is_supported(stack.cartons[at], plan, rules)
+  }
+
+  carton = stack.cartons[at]
+  proof permutation_sum(
+    stack.cartons,
+    plan.cartons,
+    other => resting_mm2(carton, other, rules.contact_gap_mm),
+  )
+  held_mm2 = stack.held_mm2(at)
   base_mm2 = carton.width_mm * carton.depth_mm
   if is_held_enough(held_mm2, base_mm2, rules) { return none }
 
@@ -105,6 +132,7 @@ fn support_fault(carton: Carton, patches: [Rect], rules: Rules) -> Fault? {
 
 fn overhang_fault(carton: Carton, pallet: Pallet, rules: Rules) -> Fault? {
   claim (result is none) == is_within_edges(carton, pallet, rules)
+  claim if result is some(fault) { fault is :overhang(f) and f.carton == carton.id }
 
   var side = Side.left
   for other in Side.all {
@@ -156,13 +184,53 @@ spec fn names_if_crushed(faults: [Fault], carton: Carton, load_g: Int) -> Bool {
 
 pub spec fn Judgment.forces(self) -> Forces { forces_in(@stack, @presses) }
 
-// The cartons could really press on each other this way, and every one that it tips is named.
-pub spec fn Judgment.names_all_that_tip(self) -> Bool {
+// The cartons could really press on each other this way, and every one that it tips is named, as is
+// every one that's unsupported.
+pub spec fn Judgment.names_all_that_fall(self, plan: Plan, rules: Rules) -> Bool {
   @forces().are_possible() and every at, carton in @stack.cartons {
-    @forces().are_fair_to(at) and (not @forces().tip(at) or is_named_tipping(@faults, carton))
+    @forces().are_fair_to(at) and names_if_falling(@faults, carton, @forces().tip(at), plan, rules)
   }
 }
 
-spec fn is_named_tipping(faults: [Fault], carton: Carton) -> Bool {
-  any fault in faults { fault is :tipping(f) and f.carton == carton.id }
+spec fn names_if_falling(
+  faults: [Fault],
+  carton: Carton,
+  tips: Bool,
+  plan: Plan,
+  rules: Rules,
+) -> Bool {
+  (not tips or any fault in faults { fault is :tipping(f) and f.carton == carton.id })
+    and (is_supported(carton, plan, rules)
+      or any fault in faults { fault is :unsupported(f) and f.carton == carton.id })
+}
+
+// No fault is made up.
+pub spec fn Judgment.has_only_real_faults(self, plan: Plan, rules: Rules) -> Bool {
+  @loads.on_top.size == @stack.cartons.size and every fault in @faults {
+    any at, carton in @stack.cartons {
+      is_real(fault, carton, @loads.on_top[at], @forces().tip(at), plan, rules)
+    }
+  }
+}
+
+// With no carton unsupported and none tipping, nothing moves.
+pub proof fn faultless_stack_stands(judgment: Judgment, plan: Plan, rules: Rules) {
+  require judgment.is_true_to(plan, rules), judgment.names_all_that_fall(plan, rules)
+  claim if judgment.faults.is_empty() { judgment.forces().hold_all_still() }
+
+  cartons = judgment.stack.cartons
+  prove every carton in cartons {
+    if is_supported(carton, plan, rules) {
+      rests_on_something(carton, cartons, plan.pallet, rules.contact_gap_mm)
+    }
+  }
+}
+
+proof fn lean_ignores_order(a: [Carton], b: [Carton], pallet: Pallet) {
+  require is_permutation(a, b)
+  claim every side: Side {
+    every mm: Int {
+      leans_past(a, pallet, side, mm) == leans_past(b, pallet, side, mm)
+    }
+  }
 }

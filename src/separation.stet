@@ -1,4 +1,5 @@
 // Finds forbidden neighbors: goods that are too close together, or one above the other.
+import ./blame { is_bad_company }
 import ./faults { Above, Fault, TooClose }
 import ./laws { breaks_keep_apart, breaks_never_above, is_never_above, is_separated, keeps_apart }
 import ./plan { Carton, Distance, KeepApart, NeverAbove, Rules }
@@ -6,6 +7,7 @@ import ./plan { Carton, Distance, KeepApart, NeverAbove, Rules }
 // Returns a fault for each rule about this carton's goods that it breaks. `cartons` may include it.
 pub fn separation_faults(carton: Carton, cartons: [Carton], rules: Rules) -> List<Fault> {
   claim result.is_empty() == is_separated(carton, cartons, rules)
+  claim every fault in result { is_bad_company(fault, carton, cartons, rules) }
 
   var faults = List<Fault>()
   for at, rule in rules.keep_apart {
@@ -79,6 +81,9 @@ fn is_wrongly_above(carton: Carton, other: Carton, rule: NeverAbove) -> Bool {
 
 fn ids_of(cartons: [Carton], is_wanted: pure fn(Carton) -> Bool) -> List<Text> {
   claim result.is_empty() == every carton in cartons { not is_wanted(carton) }
+  claim every id in result {
+    any carton in cartons { carton.id == id and is_wanted(carton) }
+  }
 
   var ids = List<Text>()
   for carton in cartons {

@@ -1,8 +1,8 @@
 // Finds what rests on what.
 import ./geometry { Rect }
 import ./laws {
-  is_in_mid_air, is_under, on_cartons_mm2, on_deck_mm2, over_deck, overlap, resting_mm2, shared_mm2,
-  top_mm, weighs_on,
+  are_thicker_than, is_in_mid_air, is_under, on_cartons_mm2, on_deck_mm2, over_deck, overlap,
+  resting_mm2, shared_mm2, top_mm, weighs_on,
 }
 import ./plan { Carton, Distance, Pallet, Plan }
 
@@ -108,6 +108,16 @@ pub fn Stack.patches(self, at: Size) -> List<Rect> {
   claim if at < @cartons.size { @has_patches(at, result) }
 
   @footings[at].patches(@cartons[at].block().footprint(), @pallet)
+}
+
+pub fn Stack.held_mm2(self, at: Size) -> Int {
+  proved require at < @cartons.size and @has_true_footings()
+  spec held = on_cartons_mm2(@cartons[at], @cartons, @contact_gap_mm)
+    + on_deck_mm2(@cartons[at], @pallet, @contact_gap_mm)
+  claim result <= held
+  claim if are_thicker_than(@cartons, @contact_gap_mm) { result == held }
+
+  @patches(at).sum(patch => patch.area())
 }
 
 // Returns the positions of the cartons whose weight comes directly onto this one.

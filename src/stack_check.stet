@@ -1,7 +1,7 @@
 // The library's entry: give `check` a plan and the warehouse's rules.
 import json { Json }
 import ./faults { Fault }
-import ./judging { Judgment, judge }
+import ./judging { Judgment, faultless_stack_stands, judge }
 import ./laws { can_be_judged, is_balanced, is_well_placed }
 import ./moves { Move, held_up_by, is_fix }
 import ./plan { Invalid, Plan, Rules }
@@ -45,6 +45,12 @@ pub fn check(plan: Plan, rules: Rules) -> Report fails Invalid {
     judged.is_true_to(plan, rules) and result.faults == judged.faults
   }
 
+  // Every carton that's unsupported or tips is named.
+  claim if succeeds { judged.names_all_that_fall(plan, rules) }
+
+  // Every fault is true of the carton that it names, so a plan that breaks no rule passes.
+  claim if succeeds { judged.has_only_real_faults(plan, rules) }
+
   // A pallet that passes has no carton that's unsupported, out of bounds or by the wrong goods.
   claim if succeeds and result.verdict is :pass {
     every carton in plan.cartons { is_well_placed(carton, plan, rules) }
@@ -71,6 +77,7 @@ pub fn check(plan: Plan, rules: Rules) -> Report fails Invalid {
   if plan.problem(rules) is some(problem) { fail problem }
 
   judgment = judge(plan, rules)
+  proof faultless_stack_stands(judgment, plan, rules)
   passes = judgment.faults.is_empty()
   move = if passes { none } else { find_fix(plan, rules, judgment) }
   Report {
