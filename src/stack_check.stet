@@ -45,6 +45,12 @@ pub fn check(plan: Plan, rules: Rules) -> Report fails Invalid {
     judged.is_true_to(plan, rules) and result.faults == judged.faults
   }
 
+  // The table shows those same loads.
+  claim if succeeds {
+    result.cartons.size == judged.stack.cartons.size
+      and every at, line in result.cartons { line.shows(judged, at) }
+  }
+
   // Every carton that's unsupported or tips is named.
   claim if succeeds { judged.names_all_that_fall(plan, rules) }
 
@@ -101,6 +107,8 @@ fn with_landmarks(move: Move, before: Judgment, after: Judgment) -> Fix {
 }
 
 fn carton_load(judgment: Judgment, at: Size) -> CartonLoad {
+  claim result.shows(judgment, at)
+
   cartons = judgment.stack.cartons
   var rests_on = List<Share>()
   for k, contact in judgment.stack.footings[at].contacts {
@@ -113,4 +121,18 @@ fn carton_load(judgment: Judgment, at: Size) -> CartonLoad {
     max_load_g: cartons[at].max_load_g,
     rests_on,
   }
+}
+
+// The line gives the carton's load and rating, and what it passes to each carton that it weighs on.
+spec fn CartonLoad.shows(self, judgment: Judgment, at: Int) -> Bool {
+  carton = judgment.stack.cartons.get(at) else return false
+  contacts = judgment.stack.footings[at].contacts
+  @carton == carton.id
+    and @max_load_g == carton.max_load_g
+    and judgment.loads.on_top.get(at) == @load_g
+    and @rests_on.size == contacts.size
+    and every k, share in @rests_on {
+      share.carton == judgment.stack.cartons[contacts[k].below].id
+        and judgment.loads.shares.get(at)?.get(k) == share.grams
+    }
 }
