@@ -4,7 +4,7 @@ import ./faults { Side }
 import ./geometry { Rect, Span }
 import ./plan { Carton, KeepApart, NeverAbove, Pallet, Plan, Rules }
 
-spec fn shared_mm(from: Int, size: Int, other_from: Int, other_size: Int) -> Int {
+pub spec fn shared_mm(from: Int, size: Int, other_from: Int, other_size: Int) -> Int {
   max(0, min(from + size, other_from + other_size) - max(from, other_from))
 }
 

@@ -1,6 +1,6 @@
 // Decides whether one move fixes a plan. The search for a move only proposes, and this has the last
 // word.
-import ./geometry { Block }
+import ./handling { all_but, can_be_made, has_way_in, is_after }
 import ./judging { Judgment, judge }
 import ./plan { Carton, Distance, Offset, Plan, Rules }
 
@@ -26,31 +26,40 @@ pub fn Move.place(self, carton: Carton) -> Carton {
 }
 
 pub fn Move.applied_to(self, plan: Plan) -> Plan {
+  claim is_after(result, self, plan)
+
   cartons = plan.cartons.map(carton => if carton.id == @carton { @place(carton) } else { carton })
   Plan { pallet: plan.pallet, cartons }
 }
 
 // Whether a picker can make the move safely, and the plan then passes.
 pub fn is_fix(move: Move, plan: Plan, rules: Rules) -> Bool {
+  claim if result { can_be_made(move, plan, move.applied_to(plan), rules) }
+
   carton = plan.cartons.first_where(each => each.id == move.carton) else return false
   after = move.applied_to(plan)
   if not judge(after, rules).faults.is_empty() or after.problem(rules) is not none { return false }
 
   rest = without(plan, carton.id)
-  is_reachable(carton.block(), rest.cartons)
-    and is_reachable(move.place(carton).block(), rest.cartons)
+  is_reachable(carton, rest.cartons)
+    and is_reachable(move.place(carton), rest.cartons)
     and is_safe_to_lift(carton.id, judge(plan, rules), judge(rest, rules))
 }
 
 pub fn without(plan: Plan, id: Str) -> Plan {
+  claim result == all_but(id, plan)
+
   Plan { pallet: plan.pallet, cartons: plan.cartons.filter(carton => carton.id != id) }
 }
 
-// Whether there's a straight way in to the block, from above or from one of the four sides.
-pub fn is_reachable(block: Block, others: [Carton]) -> Bool {
+// Whether there's a straight way in to the carton, from above or from one of the four sides.
+pub fn is_reachable(carton: Carton, others: [Carton]) -> Bool {
+  claim if result { has_way_in(carton, others) }
+
+  block = carton.block()
   var above = false, left = false, right = false, front = false, back = false
-  for carton in others {
-    other = carton.block()
+  for neighbor in others {
+    other = neighbor.block()
     if other.is_above(block) { above = true }
     if not other.z.overlaps(block.z) { continue }
     if other.y.overlaps(block.y) {

@@ -67,7 +67,7 @@ test "a counterweight isn't lifted off a carton that would then tip" {
 }
 
 test "a place is out of reach only if it's closed in on all five sides" {
-  middle = carton("middle", 400, 400, 0).block()
+  middle = carton("middle", 400, 400, 0)
   var walls = [(0, 400, 0), (800, 400, 0), (400, 0, 0), (400, 800, 0), (400, 400, 900)].map(
     ((x, y, z)) => carton("wall", x, y, z)
   )

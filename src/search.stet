@@ -2,6 +2,7 @@
 // judging the whole plan for each one would be too slow.
 import ./faults { Fault }
 import ./forecast { Forecast }
+import ./handling { can_be_made }
 import ./judging { Judgment, judge }
 import ./moves { Move, is_fix, is_reachable, is_safe_to_lift, without }
 import ./plan { Carton, Plan, Rules }
@@ -11,6 +12,7 @@ import ./tipping { tips_unloaded }
 
 pub fn find_fix(plan: Plan, rules: Rules, judgment: Judgment) -> Move? {
   claim if result is some(move) { is_fix(move, plan, rules) }
+  claim if result is some(move) { can_be_made(move, plan, move.applied_to(plan), rules) }
 
   for carton in cartons_to_try(judgment) {
     if find_fix_by(carton, plan, rules, judgment) is some(move) { return move }
@@ -49,9 +51,10 @@ fn could_cure(carton: Carton, fault: Fault) -> Bool {
 
 fn find_fix_by(carton: Carton, plan: Plan, rules: Rules, judgment: Judgment) -> Move? {
   claim if result is some(move) { is_fix(move, plan, rules) }
+  claim if result is some(move) { can_be_made(move, plan, move.applied_to(plan), rules) }
 
   rest = without(plan, carton.id)
-  if not is_reachable(carton.block(), rest.cartons) { return none }
+  if not is_reachable(carton, rest.cartons) { return none }
   left = judge(rest, rules)
   if not is_safe_to_lift(carton.id, judgment, left) { return none }
 
@@ -63,7 +66,7 @@ fn find_fix_by(carton: Carton, plan: Plan, rules: Rules, judgment: Judgment) -> 
   for spot in spots {
     placed = spot.move.place(carton)
     if not rest.cartons.all(other => may_be_neighbors(placed, other, rules)) { continue }
-    if not is_reachable(placed.block(), rest.cartons) { continue }
+    if not is_reachable(placed, rest.cartons) { continue }
     if spot.roofs.is_empty() and tips_unloaded(placed, left.stack) { continue }
 
     if is_fix(spot.move, plan, rules) { return spot.move }

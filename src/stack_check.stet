@@ -1,6 +1,7 @@
 // The library's entry: give `check` a plan and the warehouse's rules.
 import json { Json }
 import ./faults { Fault }
+import ./handling { can_be_made }
 import ./judging { Judgment, faultless_stack_stands, judge }
 import ./laws { can_be_judged, is_balanced, is_well_placed }
 import ./moves { Move, held_up_by, is_fix }
@@ -72,6 +73,11 @@ pub fn check(plan: Plan, rules: Rules) -> Report fails Invalid {
 
   // No move is suggested unless it has been checked in full.
   claim if succeeds and result.fix is some(fix) { is_fix(fix.move, plan, rules) }
+
+  // A suggested move changes one carton's place and nothing else, and a picker can make it.
+  claim if succeeds and result.fix is some(fix) {
+    can_be_made(fix.move, plan, fix.move.applied_to(plan), rules)
+  }
 
   // A suggested move never leaves another carton unsupported, and the plan then has no faults.
   claim if succeeds and result.fix is some(fix) {
