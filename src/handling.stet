@@ -1,6 +1,7 @@
 // The terms that the claims about a move are stated in. Like those in laws.stet, they share nothing
 // with the code that they judge.
-import ./laws { can_be_judged, is_under, shared_mm }
+import ./judging { Judgment }
+import ./laws { can_be_judged, is_supported, is_under, resting_mm2, shared_mm }
 import ./moves { Move }
 import ./plan { Carton, Plan, Rules }
 
@@ -42,6 +43,49 @@ pub spec fn can_be_made(move: Move, before: Plan, after: Plan, rules: Rules) -> 
         and has_way_in(carton, others)
         and has_way_in(after.cartons[at], others)
     }
+}
+
+pub spec fn rests_on(carton: Carton, id: Str, cartons: [Carton], gap_mm: Int) -> Bool {
+  any other in cartons { other.id == id and resting_mm2(carton, other, gap_mm) > 0 }
+}
+
+// While one carton is out, another is unsupported, crushed or tipping only if it already was. Nor
+// is it unsupported or tipping if it rested on that one. `rest` is the judgment of those that are
+// left.
+pub spec fn stands_without(
+  id: Str,
+  plan: Plan,
+  rules: Rules,
+  before: Judgment,
+  rest: Judgment,
+) -> Bool {
+  opaque
+
+  left = all_but(id, plan)
+  rest.is_true_to(left, rules)
+    and rest.names_all_that_fall(left, rules)
+    and (every carton in left.cartons {
+      is_supported(carton, left, rules)
+        or not (is_supported(carton, plan, rules)
+          or rests_on(carton, id, plan.cartons, rules.contact_gap_mm))
+    })
+    and every carton in left.cartons {
+      (not crushes(rest, carton) or crushes(before, carton))
+        and (not tips(rest, carton)
+          or tips(before, carton) and not rests_on(carton, id, plan.cartons, rules.contact_gap_mm))
+    }
+}
+
+pub spec fn crushes(judgment: Judgment, carton: Carton) -> Bool {
+  any at, each in judgment.stack.cartons {
+    each == carton
+      and at < judgment.loads.on_top.size
+      and judgment.loads.on_top[at] > carton.max_load_g
+  }
+}
+
+pub spec fn tips(judgment: Judgment, carton: Carton) -> Bool {
+  any at, each in judgment.stack.cartons { each == carton and judgment.forces().tip(at) }
 }
 
 // Nothing is in the way above the carton, or else on one of its four sides.

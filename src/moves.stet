@@ -1,7 +1,13 @@
 // Decides whether one move fixes a plan. The search for a move only proposes, and this has the last
 // word.
-import ./handling { all_but, can_be_made, has_way_in, is_after }
+part proofs/moves
+
+import ./faults { Fault }
+import ./handling {
+  all_but, can_be_made, crushes, has_way_in, is_after, rests_on, stands_without, tips,
+}
 import ./judging { Judgment, judge }
+import ./laws { are_thicker_than, can_be_judged, is_supported }
 import ./plan { Carton, Distance, Offset, Plan, Rules }
 
 // Takes one carton out and puts it down, still upright, with its front left bottom corner here.
@@ -35,6 +41,15 @@ pub fn Move.applied_to(self, plan: Plan) -> Plan {
 // Whether a picker can make the move safely, and the plan then passes.
 pub fn is_fix(move: Move, plan: Plan, rules: Rules) -> Bool {
   claim if result { can_be_made(move, plan, move.applied_to(plan), rules) }
+  claim if result and can_be_judged(plan, rules) {
+    stands_without(
+      move.carton,
+      plan,
+      rules,
+      judge(plan, rules),
+      judge(without(plan, move.carton), rules),
+    )
+  }
 
   carton = plan.cartons.first_where(each => each.id == move.carton) else return false
   after = move.applied_to(plan)
@@ -43,7 +58,25 @@ pub fn is_fix(move: Move, plan: Plan, rules: Rules) -> Bool {
   rest = without(plan, carton.id)
   is_reachable(carton, rest.cartons)
     and is_reachable(move.place(carton), rest.cartons)
-    and is_safe_to_lift(carton.id, judge(plan, rules), judge(rest, rules))
+    and can_lift(move.carton, plan, rules)
+}
+
+fn can_lift(id: Str, plan: Plan, rules: Rules) -> Bool {
+  claim if result and can_be_judged(plan, rules) {
+    stands_without(id, plan, rules, judge(plan, rules), judge(without(plan, id), rules))
+  }
+
+  before = judge(plan, rules)
+  rest = judge(without(plan, id), rules)
+  is_safe = is_safe_to_lift(id, before, rest)
+  prove if is_safe and can_be_judged(plan, rules) {
+    stands_without(id, plan, rules, before, rest)
+  } by {
+    ids_are_unique(plan, rules, before.stack.cartons)
+    old_faults_are_harmless(id, plan, rules, before, rest)
+  }
+
+  is_safe
 }
 
 pub fn without(plan: Plan, id: Str) -> Plan {
@@ -77,6 +110,10 @@ pub fn is_reachable(carton: Carton, others: [Carton]) -> Bool {
 // Whether the rest of the stack stands while a carton is out of it. Cartons that were already in
 // danger may stay so, unless it was helping to hold them up.
 pub fn is_safe_to_lift(id: Str, before: Judgment, rest: Judgment) -> Bool {
+  claim if result and before.stack.has_true_footings() and has_unique_ids(before.stack.cartons) {
+    every fault in rest.faults { is_old(fault, id, before) }
+  }
+
   held = held_up_by(id, before)
   rest.faults.all(fault => match fault {
     :crushed(now) => before.faults.any(was => was is :crushed(f) and f.carton == now.carton)
@@ -88,6 +125,13 @@ pub fn is_safe_to_lift(id: Str, before: Judgment, rest: Judgment) -> Bool {
 
 // Returns the ids of the cartons that rest on this one.
 pub fn held_up_by(id: Str, judgment: Judgment) -> List<Text> {
+  spec cartons = judgment.stack.cartons
+  claim if judgment.stack.has_true_footings() and has_unique_ids(cartons) {
+    every carton in cartons {
+      if rests_on(carton, id, cartons, judgment.stack.contact_gap_mm) { result.has(carton.id) }
+    }
+  }
+
   stack = judgment.stack
   at = stack.cartons.find_where(carton => carton.id == id) else return []
   stack.resting_on(at)

@@ -2,8 +2,9 @@
 // judging the whole plan for each one would be too slow.
 import ./faults { Fault }
 import ./forecast { Forecast }
-import ./handling { can_be_made }
+import ./handling { can_be_made, stands_without }
 import ./judging { Judgment, judge }
+import ./laws { can_be_judged }
 import ./moves { Move, is_fix, is_reachable, is_safe_to_lift, without }
 import ./plan { Carton, Plan, Rules }
 import ./separation { may_be_neighbors }
@@ -13,6 +14,15 @@ import ./tipping { tips_unloaded }
 pub fn find_fix(plan: Plan, rules: Rules, judgment: Judgment) -> Move? {
   claim if result is some(move) { is_fix(move, plan, rules) }
   claim if result is some(move) { can_be_made(move, plan, move.applied_to(plan), rules) }
+  claim if result is some(move) and can_be_judged(plan, rules) {
+    stands_without(
+      move.carton,
+      plan,
+      rules,
+      judge(plan, rules),
+      judge(without(plan, move.carton), rules),
+    )
+  }
 
   for carton in cartons_to_try(judgment) {
     if find_fix_by(carton, plan, rules, judgment) is some(move) { return move }
@@ -52,6 +62,15 @@ fn could_cure(carton: Carton, fault: Fault) -> Bool {
 fn find_fix_by(carton: Carton, plan: Plan, rules: Rules, judgment: Judgment) -> Move? {
   claim if result is some(move) { is_fix(move, plan, rules) }
   claim if result is some(move) { can_be_made(move, plan, move.applied_to(plan), rules) }
+  claim if result is some(move) and can_be_judged(plan, rules) {
+    stands_without(
+      move.carton,
+      plan,
+      rules,
+      judge(plan, rules),
+      judge(without(plan, move.carton), rules),
+    )
+  }
 
   rest = without(plan, carton.id)
   if not is_reachable(carton, rest.cartons) { return none }

@@ -122,6 +122,10 @@ pub fn Stack.held_mm2(self, at: Size) -> Int {
 
 // Returns the positions of the cartons whose weight comes directly onto this one.
 pub fn Stack.resting_on(self, at: Size) -> List<Size> {
+  claim every upper, footing in @footings {
+    if footing.contacts.any(contact => contact.below == at) { result.has(upper) }
+  }
+
   var uppers = List<Size>()
   for upper, footing in @footings {
     if footing.contacts.any(contact => contact.below == at) { uppers.push(upper) }

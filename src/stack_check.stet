@@ -1,10 +1,10 @@
 // The library's entry: give `check` a plan and the warehouse's rules.
 import json { Json }
 import ./faults { Fault }
-import ./handling { can_be_made }
+import ./handling { can_be_made, stands_without }
 import ./judging { Judgment, faultless_stack_stands, judge }
 import ./laws { can_be_judged, is_balanced, is_well_placed }
-import ./moves { Move, held_up_by, is_fix }
+import ./moves { Move, held_up_by, is_fix, without }
 import ./plan { Invalid, Plan, Rules }
 import ./search { find_fix }
 
@@ -77,6 +77,12 @@ pub fn check(plan: Plan, rules: Rules) -> Report fails Invalid {
   // A suggested move changes one carton's place and nothing else, and a picker can make it.
   claim if succeeds and result.fix is some(fix) {
     can_be_made(fix.move, plan, fix.move.applied_to(plan), rules)
+  }
+
+  // The others stand while it's out.
+  claim if succeeds and result.fix is some(fix) {
+    id = fix.move.carton
+    stands_without(id, plan, rules, judged, judge(without(plan, id), rules))
   }
 
   // A suggested move never leaves another carton unsupported, and the plan then has no faults.
