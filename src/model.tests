@@ -1,9 +1,10 @@
 // Compares the library with a slow, plain model, on small random pallets. The model is written from
 // the spec, cuts everything into 10 mm cells, and calls none of the library's code.
 import random
+import ./faults { Side }
 import ./judging { judge }
 import ./moves { Move, is_fix, without }
-import ./plan { Carton, KeepApart, NeverAbove, Plan, Rules }
+import ./plan { Carton, KeepApart, NeverAbove, Pallet, Plan, Rules }
 import ./samples { carton, lax_rules, plan_of }
 import ./stack_check { Report, check }
 
@@ -215,6 +216,71 @@ test "loads and faults match the model" (seed: u64) {
 test "the order of the cartons doesn't matter" (seed: u64) {
   (plan, rules) = random_case(seed)
   expect check(Plan { ..plan, cartons: plan.cartons.reversed() }, rules) == check(plan, rules)
+
+  var shuffled = copy plan, rng = random.new(~seed)
+  rng.shuffle(edit shuffled.cartons)
+  expect check(shuffled, rules) == check(plan, rules)
+}
+
+fn named(id: Str, plan: Plan) -> Carton {
+  plan.cartons.first_where(c => c.id == id) else panic("no such carton")
+}
+
+fn sorted_ids(cartons: [Carton]) -> List<Text> { cartons.map(c => "{c.id}").sorted() }
+
+fn resting_on(lower: Carton, plan: Plan, rules: Rules) -> List<Carton> {
+  plan.cartons.filter(
+    c => 0 <= c.z_mm - top(lower) <= rules.contact_gap_mm and shared_cells(c, lower) > 0
+  )
+}
+
+// How far out toward this side the carton's edge is, and its center, both from the pallet's own.
+fn offsets(c: Carton, side: Side, pallet: Pallet) -> (Int, Int) {
+  (from, size, whole) = match side {
+    :left | :right => (c.x_mm, c.width_mm, pallet.width_mm)
+    :front | :back => (c.y_mm, c.depth_mm, pallet.depth_mm)
+  }
+
+  center = from + size / 2 - whole / 2
+  if side is :left | :front { (-from, -center) } else { (from + size - whole, center) }
+}
+
+test "the figures and names in each fault match the model" (seed: u64) {
+  (plan, rules) = random_case(seed)
+  for fault in judge(plan, rules).faults {
+    c = named(fault.cartons()[0], plan)
+    match fault {
+      :crushed(f) => expect f.under.sorted()
+        == sorted_ids(plan.cartons.filter(upper => bearers(upper, plan, rules).has(c)))
+      :unsupported(f) => expect (f.held_mm2, f.base_mm2)
+        == (held_cells(c, plan, rules).size * cell * cell, cells(c).size * cell * cell)
+      :overhang(f) => {
+        expect f.overhang_mm == offsets(c, f.side, plan.pallet).0
+        expect Side.all.all(side => offsets(c, side, plan.pallet).0 <= f.overhang_mm)
+      }
+      :too_tall(f) => expect f.top_mm == top(c)
+      :off_center(f) => {
+        pulls = plan.cartons.map(each => each.weight_g * offsets(each, f.side, plan.pallet).1)
+        expect f.off_center_mm == pulls.sum().ceil_div(plan.cartons.sum(each => each.weight_g))
+        expect pulls.max() == c.weight_g * offsets(c, f.side, plan.pallet).1
+      }
+      :tipping(_) | :too_close(_) | :above(_) => {}
+    }
+  }
+}
+
+test "a fix names the cartons that the picker finds its two ends by" (seed: u64) {
+  (plan, rules) = random_case(seed)
+  fix = check(plan, rules).fix else return
+  expect fix.from_under.sorted()
+    == sorted_ids(resting_on(named(fix.move.carton, plan), plan, rules))
+
+  // The model only knows whole cells.
+  if fix.move.x_mm % cell != 0 or fix.move.y_mm % cell != 0 { return }
+  after = fix.move.applied_to(plan)
+  moved = named(fix.move.carton, after)
+  expect fix.onto.sorted() == sorted_ids(bearers(moved, after, rules))
+  expect fix.under.sorted() == sorted_ids(resting_on(moved, after, rules))
 }
 
 test "a suggested move drops nothing on the way, and then the pallet passes" (seed: u64) {
