@@ -24,8 +24,10 @@ SPEC.md is a brief, so these were decided here. The owner may want them otherwis
 3. A suggested move never leaves another carton unsupported.
 4. If I make the suggested move, the pallet passes.
 5. A pallet never passes with a carton that's crushed, unsupported, tipping, too far over the edge,
-   or next to or above goods that it must be kept from.
+   or next to or above goods that it must be kept from, or with its load too far off center.
 6. The order in which the cartons are listed doesn't change the answer.
+7. A pallet never passes with a stack that would fall under its own weight.
+8. Every fault is true of the carton that it names, so a plan that breaks no rule passes.
 
 ## Other rules
 - A value that's exactly at a limit passes. But a carton whose center of weight is exactly on the
@@ -35,8 +37,9 @@ SPEC.md is a brief, so these were decided here. The owner may want them otherwis
   the outline of its contacts. A load on one carton presses straight under its own center. A load on
   several is divided by area, and presses at the middle of each contact, shifted by as much as it
   leans. If it leans too far for that, just enough of it goes to the contacts that it leans toward.
-  A center that's within a hair of the outline, too close for that division, counts as tipping.
-  Friction, wrap and braking aren't modeled.
+  A center that's within a hair of the outline, too close for that division, counts as tipping. No
+  other division is tried, so a carton tips even if some other would hold it down. Friction,
+  wrap and braking aren't modeled.
 - The gap between goods is the shortest straight line, whatever is in between. Cartons that rest on
   each other across the contact gap are touching.
 - A load that's off center names the carton that pulls it that way the hardest.

@@ -51,25 +51,52 @@ left corner of the deck.
     }
 
 ## What's proved
-These hold of every report that `check` returns. The terms are defined in src/laws.stet.
+These hold of every call of `check` that returns, and its claims are in src/stack_check.stet. Their
+terms are defined apart from the code, mostly in laws.stet, equilibrium.stet, blame.stet and
+handling.stet. The proofs start at a `Plan` and end at the `Report`.
+
+**Loads**
 - The weight reaching the pallet equals the cartons' total weight, to the gram.
-- A carton that rests on others passes its weight and all of its load to exactly those cartons, each
-  share within a gram of its proportion by contact area. A carton's load is all that it's passed,
-  and if that's over its rating, it's named as crushed and the answer is restack.
+- A carton passes its weight and all of its load to exactly the cartons that it rests on, or from
+  mid-air, those that it would land on. Each share is within a gram of its proportion by contact
+  area. A carton's load is all that it's passed.
+- The report's table lists every carton, with those same loads and shares.
+
+**The verdict**
+- A plan is refused exactly if cartons overlap, an id is repeated, some goods aren't listed, or a
+  carton is no taller than the contact gap. Any other passes exactly if it has no faults.
+- Every carton that's crushed, unsupported or tipping is named.
 - In a plan that passes, every carton is supported, within the limits on overhang and height, and
-  clear of the goods that it must be kept from.
-- After a suggested move, the plan has no faults, so no carton is unsupported. That holds because
-  each move is checked in full on every call, before it's suggested.
+  clear of the goods that it must be kept from, and the load's center of weight is within its limit.
+- A plan that passes can stand still under its own weight. That is, the cartons can press down on
+  each other, where they touch, so that each one's weight and load are exactly balanced, with their
+  center strictly inside its support. That the presses add up is checked on every call, and a carton
+  whose presses don't is named as tipping.
+- No fault is made up: each names a carton that breaks that rule, or a load that's off center toward
+  that side. For tipping, that's proved in full only where each carton rests on one thing. A carton
+  that bridges several could divide its load in many ways. The way that's chosen is proved to be a
+  possible one, but not the best, so a stack with bridges may be named though it could stand.
+
+**A suggested move.** These hold because each move is checked in full on every call, before it's
+suggested. That check is proved to mean all of this:
+- The move changes one carton's place, and may turn it. Every other carton stays as it was.
+- Its new place is free, and both of its places have a straight way in.
+- While it's out, no carton is newly unsupported, crushed or tipping, and none that rested on it is
+  unsupported or tipping at all.
+- The plan then has no faults, so no carton is unsupported.
 
 ## What's only tested
-- Tipping, the pallet's balance, and which cartons one in mid-air would land on.
-- That a sound plan isn't failed, and that faults other than crushing name the right cartons.
-- That a move is within reach, lands in free space and drops nothing while the carton is out. Each
-  is also checked on every call.
-- That the search finds a move if there's one on its grid (see NOTES.md). On small random pallets,
-  it's compared with trying every place, and the loads and faults are compared with a plain model.
-- That applying a move changes just that carton's place, which plans are refused, that the order of
-  the cartons doesn't matter, the report's table of loads, reading JSON, and the wording.
+- How a bridge divides its load for tipping, and that the division adds up when the load is over its
+  contacts. On random leaning stacks, each tower that stands by itself is compared with its center of
+  weight, and each pass with a linear program for whether the stack can stand.
+- That the search finds a move if there's one on its grid (see NOTES.md), and which it prefers. On
+  small random pallets, it's compared with trying every place.
+- That each carton with an overhang, height or separation fault gets its own fault, the figures in
+  faults other than crushing, and which cartons are named as crushing another, as pulling the load
+  off center, and at a move's two ends. These are compared with a plain model.
+- That the order of the cartons doesn't matter, which reason a refusal gives, and that no input
+  within the ranges makes `check` panic.
+- Reading and writing JSON, where ranges and names are checked at run time, and the wording.
 
 ## Speed
 A verdict on 2,160 cartons takes about 10 ms. The search for a move took under half a second on mixed
