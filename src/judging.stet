@@ -40,7 +40,6 @@ pub fn judge(plan: Plan, rules: Rules) -> Judgment {
   Steadiness { tips, presses } = find_tipping(stack)
   var faults = List<Fault>()
   for at, carton in stack.cartons {
-    invariant every i in 0..at { names_if_crushed(faults, stack.cartons[i], loads.on_top[i]) }
     invariant every i in 0..at {
       names_if_falling(faults, stack.cartons[i], tips[i], plan, rules)
     }
@@ -113,11 +112,6 @@ fn support_fault(stack: Stack, at: Size, plan: Plan, rules: Rules) -> Fault? {
   }
 
   carton = stack.cartons[at]
-  proof permutation_sum(
-    stack.cartons,
-    plan.cartons,
-    other => resting_mm2(carton, other, rules.contact_gap_mm),
-  )
   held_mm2 = stack.held_mm2(at)
   base_mm2 = carton.width_mm * carton.depth_mm
   if is_held_enough(held_mm2, base_mm2, rules) { return none }

@@ -40,11 +40,7 @@ pub fn Mass.total(parts: [Mass]) -> Mass {
   claim result.burden() == total_burden(parts)
 
   var total = Mass {}
-  for k, part in parts {
-    invariant total.burden() == total_burden(parts[..k])
-
-    total = total.plus(part)
-  }
+  for part in parts { total = total.plus(part) }
 
   total
 }

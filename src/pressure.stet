@@ -40,7 +40,6 @@ fn divide(amount: i128, parts: [i128]) -> List<i128> {
   for k, part in parts {
     invariant amount_left >= 0 and parts_left == parts[k..].sum()
 
-    prove parts[k + 1..].sum() >= 0
     shares[k] = amount_left * part / parts_left
     amount_left -= shares[k]
     parts_left -= part

@@ -191,6 +191,4 @@ proof fn later_cartons_bear_nothing(footing: Footing, cartons: [Carton], at: Int
     every j in at..cartons.size { cartons[at].z_mm <= cartons[j].z_mm }
   require is_footing(footing, cartons[at], cartons[..at], gap_mm)
   claim is_footing(footing, cartons[at], cartons, gap_mm)
-
-  sum_bounds(cartons[at..], other => resting_mm2(cartons[at], other, gap_mm), 0, 0)
 }

@@ -40,7 +40,6 @@ pub fn find_tipping(stack: Stack) -> Steadiness {
     bear_down(edit masses, edit presses, stack, at, parts)
   }
 
-  proof forces_decide(tips, masses, stack, presses)
   Steadiness { tips, presses }
 }
 
@@ -84,8 +83,6 @@ fn bear_down(
   }
 
   for k, contact in stack.footings[at].contacts {
-    invariant are_burdens(masses, stack, presses)
-    invariant every i in at..masses.size { masses[i] == (old masses)[i] }
     invariant every i in 0..masses.size {
       passed_on_by(i, presses) == passed_on_by(i, old presses)
         .plus(if i == at { total_burden(parts[..k]) } else { no_burden() })

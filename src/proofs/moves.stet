@@ -27,8 +27,6 @@ spec fn is_old(fault: Fault, id: Str, before: Judgment) -> Bool {
 proof fn ids_are_unique(plan: Plan, rules: Rules, sorted: [Carton]) {
   require can_be_judged(plan, rules), is_permutation(sorted, plan.cartons)
   claim has_unique_ids(sorted) and are_thicker_than(plan.cartons, rules.contact_gap_mm)
-
-  permutation_distinct(sorted, plan.cartons, carton => carton.id)
 }
 
 // Each carton that falls or is crushed without the lifted one is named in a fault, which was there

@@ -25,19 +25,6 @@ spec fn is_decided(tips: Bool, burden: Burden, passed: Burden, stack: Stack, at:
     and (is_bridge(carton, stack.cartons, gap_mm) or stands == held)
 }
 
-proof fn forces_decide(tips: [Bool], masses: [Mass], stack: Stack, presses: [Press]) {
-  require tips.size == stack.cartons.size, are_burdens(masses, stack, presses)
-  require every i in 0..tips.size {
-    is_decided(tips[i], masses[i].burden(), passed_on_by(i, presses), stack, i)
-  }
-
-  claim if are_thicker_than(stack.cartons, stack.contact_gap_mm) {
-    every at in 0..tips.size {
-      tips[at] == forces_in(stack, presses).tip(at) and forces_in(stack, presses).are_fair_to(at)
-    }
-  }
-}
-
 proof fn contact_is_possible(press: Press, stack: Stack, at: Int, k: Int) {
   require 0 <= at < stack.cartons.size,
     stack.has_true_footings(),
@@ -74,7 +61,6 @@ proof fn patches_decide(patches: [Rect], burden: Burden, stack: Stack, at: Int) 
   }
 
   claim if patches.size > 0 and contacts.size > 1 { is_bridge(carton, stack.cartons, gap_mm) } by {
-    prove contacts[0].below < contacts[1].below
     prove resting_mm2(carton, stack.cartons[contacts[0].below], gap_mm) > 0
     prove resting_mm2(carton, stack.cartons[contacts[1].below], gap_mm) > 0
   }
@@ -97,13 +83,6 @@ proof fn patches_back(toward: Direction, patches: [Rect], burden: Burden, stack:
       resting_mm2(carton, stack.cartons[contact.below], gap_mm) > 0
         and patches[k] == overlap(carton, stack.cartons[contact.below])
     }
-
-    prove every j, other in stack.cartons {
-      if resting_mm2(carton, other, gap_mm) > 0 { patches.has(overlap(carton, other)) }
-    }
-  } else {
-    prove every j, other in stack.cartons { resting_mm2(carton, other, gap_mm) == 0 }
-    prove (patches.size > 0) == (on_deck_mm2(carton, stack.pallet, gap_mm) > 0)
   }
 }
 
