@@ -38,8 +38,8 @@ SPEC.md is a brief, so these were decided here. The owner may want them otherwis
   several is divided by area, and presses at the middle of each contact, shifted by as much as it
   leans. If it leans too far for that, just enough of it goes to the contacts that it leans toward.
   A center that's within a hair of the outline, too close for that division, counts as tipping. No
-  other division is tried, so a carton tips even if some other would hold it down. Friction,
-  wrap and braking aren't modeled.
+  other division is tried, so a carton may be named as tipping though another would let it stand.
+  Friction, wrap and braking aren't modeled.
 - The gap between goods is the shortest straight line, whatever is in between. Cartons that rest on
   each other across the contact gap are touching.
 - A load that's off center names the carton that pulls it that way the hardest.

@@ -73,9 +73,10 @@ handling.stet. The proofs start at a `Plan` and end at the `Report`.
   center strictly inside its support. That the presses add up is checked on every call, and a carton
   whose presses don't is named as tipping.
 - No fault is made up: each names a carton that breaks that rule, or a load that's off center toward
-  that side. For tipping, that's proved in full only where each carton rests on one thing. A carton
-  that bridges several could divide its load in many ways. The way that's chosen is proved to be a
-  possible one, but not the best, so a stack with bridges may be named though it could stand.
+  that side. For tipping, that's proved in full only where neither the carton nor one above it
+  bridges several others, and nothing above it is falling. A bridge could divide its load in many
+  ways. The one that's chosen is proved to press only down and only on its contacts, but not to be
+  the best, so a stack with bridges may be named though it could stand.
 
 **A suggested move.** These hold because each move is checked in full on every call, before it's
 suggested. That check is proved to mean all of this:
@@ -87,8 +88,8 @@ suggested. That check is proved to mean all of this:
 
 ## What's only tested
 - How a bridge divides its load for tipping, and that the division adds up when the load is over its
-  contacts. On random leaning stacks, each tower that stands by itself is compared with its center of
-  weight, and each pass with a linear program for whether the stack can stand.
+  contacts. On random leaning stacks, each tower that stands by itself is compared with its center
+  of weight, and each pass with a linear program for whether the stack can stand.
 - That the search finds a move if there's one on its grid (see NOTES.md), and which it prefers. On
   small random pallets, it's compared with trying every place.
 - That each carton with an overhang, height or separation fault gets its own fault, the figures in
@@ -99,6 +100,6 @@ suggested. That check is proved to mean all of this:
 - Reading and writing JSON, where ranges and names are checked at run time, and the wording.
 
 ## Speed
-A verdict on 2,160 cartons takes about 10 ms. The search for a move took under half a second on mixed
-pallets of 100 to 230 cartons, and up to 10 s on 2,160. The slowest case found took 74 s: 400
+A verdict on 2,160 cartons takes about 10 ms. The search for a move took under half a second on
+mixed pallets of 100 to 230 cartons, and up to 10 s on 2,160. The slowest case found took 74 s: 400
 interlocked cartons, with every bottom one rated at its load to the gram.
