@@ -40,6 +40,8 @@ pub fn judge(plan: Plan, rules: Rules) -> Judgment {
   Steadiness { tips, presses } = find_tipping(stack)
   var faults = List<Fault>()
   for at, carton in stack.cartons {
+    // So far, every carton in danger is named, and every fault is real.
+    invariant every i in 0..at { names_if_crushed(faults, stack.cartons[i], loads.on_top[i]) }
     invariant every i in 0..at {
       names_if_falling(faults, stack.cartons[i], tips[i], plan, rules)
     }
