@@ -91,7 +91,8 @@ suggested. That check is proved to mean all of this:
   contacts. On random leaning stacks, each tower that stands by itself is compared with its center
   of weight, and each pass with a linear program for whether the stack can stand.
 - That the search finds a move if there's one on its grid (see NOTES.md), and which it prefers. On
-  small random pallets, it's compared with trying every place.
+  small random pallets, it's compared with trying every place. That the check of a move accepts a
+  safe one is tested by examples, since the proofs would allow it to refuse them all.
 - That each carton with an overhang, height or separation fault gets its own fault, the figures in
   faults other than crushing, and which cartons are named as crushing another, as pulling the load
   off center, and at a move's two ends. These are compared with a plain model.
