@@ -39,20 +39,20 @@ left corner of the deck.
 | `never_above` | Optional. `goods` mustn't be anywhere straight `over` other goods. |
 
 ## The library
-`check` in src/stack_check.stet takes a `Plan` and `Rules`, and returns a `Report`. It fails with
-`Invalid` for a plan that can't exist, such as one with two cartons in the same space.
+Add it to a Stet program with `stet add THIS_FOLDER warehouse/stack_check`. Its `check` takes a
+`Plan` and `Rules`, and returns a `Report`. It fails with `Invalid` for a plan that can't exist,
+such as one with two cartons in the same space.
 
-    import ./plan { Plan, Rules }
-    import ./stack_check { check }
-    import ./wording { instructions }
+    import warehouse/stack_check { Plan, Rules, check }
+    import warehouse/stack_check/wording { instructions }
 
     pub fn tell_picker(plan: Plan, rules: Rules) {
       for line in instructions(check(plan, rules)) { Console.print(line) }
     }
 
 ## What's proved
-These hold of every call of `check` that returns, and its claims are in src/stack_check.stet. Their
-terms are defined apart from the code, mostly in laws.stet, equilibrium.stet, blame.stet and
+These hold of every call of `check` that returns, and its claims are in stack_check.stet. Their
+terms are defined apart from the code, mostly in src/laws.stet, equilibrium.stet, blame.stet and
 handling.stet. The proofs start at a `Plan` and end at the `Report`.
 
 **Loads**

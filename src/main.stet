@@ -3,10 +3,9 @@
 import cli
 import io
 import json { Json }
+import stack_check { Plan, Report, Rules, check }
 import system
-import ./plan { Plan, Rules }
-import ./stack_check { Report, check }
-import ./wording
+import stack_check/wording
 
 // Judges a pallet's stacking plan, and says how to fix it.
 data Options {

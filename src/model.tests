@@ -6,7 +6,7 @@ import ./judging { judge }
 import ./moves { Move, is_fix, without }
 import ./plan { Carton, KeepApart, NeverAbove, Pallet, Plan, Rules }
 import ./samples { carton, lax_rules, plan_of }
-import ./stack_check { Report, check }
+import ../stack_check { Report, check }
 
 const cell = 10
 

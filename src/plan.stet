@@ -59,11 +59,11 @@ pub data Rules {
 pub Plan is Json
 pub Rules is Json
 
-pub fn Pallet.deck(self) -> Rect {
+internal fn Pallet.deck(self) -> Rect {
   Rect { x: Span { from: 0, to: @width_mm }, y: Span { from: 0, to: @depth_mm } }
 }
 
-pub fn Carton.block(self) -> Block {
+internal fn Carton.block(self) -> Block {
   Block {
     x: Span { from: @x_mm, to: @x_mm + @width_mm },
     y: Span { from: @y_mm, to: @y_mm + @depth_mm },

@@ -1,5 +1,5 @@
-import ./plan { Carton, KeepApart, NeverAbove, Plan, Rules }
-import ./samples { carton, lax_rules, plan_of }
+import ./src/plan { Carton, KeepApart, NeverAbove, Plan, Rules }
+import ./src/samples { carton, lax_rules, plan_of }
 import ./stack_check { check }
 
 expect kg(0) == "0 kg" and kg(10_000) == "10 kg" and kg(1500) == "1.5 kg" and kg(7) == "0.007 kg"

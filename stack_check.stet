@@ -1,12 +1,43 @@
 // The library's entry: give `check` a plan and the warehouse's rules.
+pub module
+
 import json { Json }
-import ./faults { Fault }
-import ./handling { can_be_made, stands_without }
-import ./judging { Judgment, faultless_stack_stands, judge }
-import ./laws { can_be_judged, is_balanced, is_well_placed }
-import ./moves { Move, held_up_by, is_fix, without }
-import ./plan { Invalid, Plan, Rules }
-import ./search { find_fix }
+import ./src/faults
+import ./src/handling { can_be_made, stands_without }
+import ./src/judging { Judgment, faultless_stack_stands, judge }
+import ./src/laws { can_be_judged, is_balanced, is_well_placed }
+import ./src/moves { held_up_by, is_fix, without }
+import ./src/plan
+import ./src/search { find_fix }
+
+// What a caller gives.
+pub type Plan = plan.Plan
+pub type Pallet = plan.Pallet
+pub type Carton = plan.Carton
+pub type Rules = plan.Rules
+pub type KeepApart = plan.KeepApart
+pub type NeverAbove = plan.NeverAbove
+pub type Name = plan.Name
+pub type Offset = plan.Offset
+pub type Distance = plan.Distance
+pub type Length = plan.Length
+pub type Weight = plan.Weight
+pub type Rating = plan.Rating
+pub type Percent = plan.Percent
+
+// What it gets back.
+pub type Invalid = plan.Invalid
+pub type Move = moves.Move
+pub type Fault = faults.Fault
+pub type Side = faults.Side
+pub type Crushed = faults.Crushed
+pub type Unsupported = faults.Unsupported
+pub type Tipping = faults.Tipping
+pub type Overhang = faults.Overhang
+pub type TooTall = faults.TooTall
+pub type TooClose = faults.TooClose
+pub type Above = faults.Above
+pub type OffCenter = faults.OffCenter
 
 pub type Verdict = pass | restack
 

@@ -1,5 +1,4 @@
-import ./plan { Carton, Distance, Pallet }
-import ./samples { carton, lax_rules, plan_of }
+import ./src/samples { carton, lax_rules, plan_of }
 
 test "a sound plan passes, with what each carton carries and rests on" {
   bridge = plan_of([carton("top", 100, 0, 200), carton("a", 0, 0, 0), carton("b", 400, 0, 0)])

@@ -1,6 +1,7 @@
 // Puts a report into short lines for a picker.
-import ./faults { Fault }
-import ./stack_check { CartonLoad, Fix, Report }
+pub module
+
+import ./stack_check { CartonLoad, Fault, Fix, Report }
 
 // The first line is the verdict. A restack has one more for each fault, and then one for the fix.
 pub fn instructions(report: Report) -> List<Text> {
