@@ -27,6 +27,14 @@ test "resting across the contact gap is touching" {
   expect separation_faults(bleach(0, 0, 206), [carton("cereal", 0, 0, 0)], rules) == []
 }
 
+test "the contact gap doesn't shorten the way to a carton that's off to the side" {
+  food = [carton("cereal", 0, 0, 0)]
+  (x, min_gap_mm) = each((449, 50), (400, 10))
+  rules = Rules { ..apart(min_gap_mm), contact_gap_mm: 10 }
+  expect separation_faults(bleach(x, 0, 210), food, rules) == []
+  expect separation_faults(bleach(x, 0, 209), food, rules).size == 1
+}
+
 test "other goods may touch, and a carton isn't its own neighbor" {
   cartons = [bleach(0, 0, 0), carton("towels", 400, 0, 0, goods: "paper")]
   expect separation_faults(cartons[0], cartons, apart(100, each("food", "cleaning"))) == []
