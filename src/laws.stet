@@ -98,6 +98,7 @@ spec fn clear_mm(from: Int, size: Int, other_from: Int, other_size: Int) -> Int 
   max(0, max(from, other_from) - min(from + size, other_from + other_size))
 }
 
+// One rests on the other, or the shortest straight line between them is too short.
 pub spec fn breaks_keep_apart(a: Carton, b: Carton, rule: KeepApart, gap_mm: Int) -> Bool {
   x = clear_mm(a.x_mm, a.width_mm, b.x_mm, b.width_mm)
   y = clear_mm(a.y_mm, a.depth_mm, b.y_mm, b.depth_mm)
@@ -105,7 +106,9 @@ pub spec fn breaks_keep_apart(a: Carton, b: Carton, rule: KeepApart, gap_mm: Int
   a.id != b.id
     and a.goods == rule.goods
     and b.goods == rule.from
-    and x * x + y * y + (if z > gap_mm { z * z } else { 0 }) < rule.min_gap_mm * rule.min_gap_mm
+    and (resting_mm2(a, b, gap_mm) > 0
+      or resting_mm2(b, a, gap_mm) > 0
+      or x * x + y * y + z * z < rule.min_gap_mm * rule.min_gap_mm)
 }
 
 pub spec fn breaks_never_above(a: Carton, b: Carton, rule: NeverAbove) -> Bool {

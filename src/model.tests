@@ -128,14 +128,19 @@ fn tips_unloaded(c: Carton, plan: Plan, rules: Rules) -> Bool {
   false
 }
 
+fn rests_on(upper: Carton, lower: Carton, rules: Rules) -> Bool {
+  0 <= upper.z_mm - top(lower) <= rules.contact_gap_mm and shared_cells(upper, lower) > 0
+}
+
 fn squared_gap(a: Carton, b: Carton, rules: Rules) -> Int {
-  dz = max(a.z_mm - top(b), b.z_mm - top(a))
+  if rests_on(a, b, rules) or rests_on(b, a, rules) { return 0 }
+
+  dz = max(0, max(a.z_mm - top(b), b.z_mm - top(a)))
   flat = cells(a).flat_map(((x, y)) => cells(b).map(((u, v)) => {
     max((x - u).abs() - cell, 0).pow(2) + max((y - v).abs() - cell, 0).pow(2)
   }))
 
-  (flat.min() else panic("a carton has cells"))
-    + if dz > rules.contact_gap_mm { dz * dz } else { 0 }
+  (flat.min() else panic("a carton has cells")) + dz * dz
 }
 
 // The faults that depend only on where the cartons are, as "kind id" or "off_center".
@@ -229,9 +234,7 @@ fn named(id: Str, plan: Plan) -> Carton {
 fn sorted_ids(cartons: [Carton]) -> List<Text> { cartons.map(c => "{c.id}").sorted() }
 
 fn resting_on(lower: Carton, plan: Plan, rules: Rules) -> List<Carton> {
-  plan.cartons.filter(
-    c => 0 <= c.z_mm - top(lower) <= rules.contact_gap_mm and shared_cells(c, lower) > 0
-  )
+  plan.cartons.filter(c => rests_on(c, lower, rules))
 }
 
 // How far out toward this side the carton's edge is, and its center, both from the pallet's own.
