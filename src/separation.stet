@@ -66,10 +66,11 @@ fn is_too_close(carton: Carton, other: Carton, rule: KeepApart, contact_gap_mm: 
   b = other.block()
   dx = a.x.gap_to(b.x)
   dy = a.y.gap_to(b.y)
+  dz = a.z.gap_to(b.z)
 
   // One carton may rest on another across the contact gap, and then they touch.
-  dz = if a.z.gap_to(b.z) <= contact_gap_mm { 0 } else { a.z.gap_to(b.z) }
-  dx * dx + dy * dy + dz * dz < rule.min_gap_mm * rule.min_gap_mm
+  is_resting = dz <= contact_gap_mm and (a.is_above(b) or b.is_above(a))
+  is_resting or dx * dx + dy * dy + dz * dz < rule.min_gap_mm * rule.min_gap_mm
 }
 
 // A leak runs down through every layer, so the distance doesn't matter.
