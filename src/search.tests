@@ -68,6 +68,17 @@ test "a carton that isn't at fault is used as a prop" {
   expect fix_for(plan) == to("spare", 570, 0, 0)
 }
 
+// Each tin's share on the cereal is rounded down from 50.5 g, so together they just fit its rating.
+test "a prop is found under many cartons, though it only works to the gram" {
+  tins = List.filled_by(20, at => {
+    carton("tin{at}", 60 * at, 300, 200, width: 60, depth: 200, height: 100, weight: 101)
+  })
+
+  cereal = carton("cereal", 0, 0, 0, width: 1200, max_load: 1000)
+  spare = carton("spare", 0, 600, 0, width: 1200, depth: 200)
+  expect fix_for(plan_of(tins + [cereal, spare])) == to("spare", 0, 400, 0)
+}
+
 test "no move is suggested that would drop another carton" {
   expect fix_for(plan_of([carton("low", -10, 0, 0), carton("high", 0, 0, 200)])) is none
 }
