@@ -1,0 +1,55 @@
+import random
+import ./judging { judge }
+import ./moves { Move, without }
+import ./plan { Plan, Rules }
+import ./samples { carton, lax_rules, plan_of }
+import ./spots { find_spots }
+
+const side_mm = 60
+
+// Each layer is cut into strips that lie across those below, so a carton may have 60 contacts.
+fn crisscross(edit rng: random.Rng) -> Plan {
+  var cartons = List<Carton>()
+  for layer in 0..[2, 2, 3, 4][rng.below(4)] {
+    strip = [1, 1, 12, 30, 30, 60][rng.below(6)]
+    for at in 0..side_mm by strip {
+      (x, y, width, depth) = if layer % 2 == 0 {
+        (at, 0, strip, side_mm)
+      } else {
+        (0, at, side_mm, strip)
+      }
+
+      weight = 1 + rng.below(1000)
+      cartons.push(
+        carton("c{cartons.size}", x, y, layer * 200, width: width, depth: depth, weight: weight)
+      )
+    }
+  }
+
+  plan_of(cartons, side_mm, side_mm)
+}
+
+fn rated_to_the_gram(plan: Plan, rules: Rules) -> Plan {
+  judgment = judge(plan, rules)
+  cartons = List.filled_by(plan.cartons.size, at => {
+    Carton { ..judgment.stack.cartons[at], max_load_g: judgment.loads.on_top[at] }
+  })
+
+  Plan { ..plan, cartons }
+}
+
+test "no place is ruled out where a carton would pass, even with no gram to spare" (seed: u64) {
+  set_time_limit(120s)
+  var rng = random.new(seed)
+  rules = Rules { ..lax_rules(), max_overhang_mm: 0 }
+  plan = rated_to_the_gram(crisscross(edit rng), rules)
+  expect judge(plan, rules).faults == []
+
+  for c in plan.cartons[..2] + [plan.cartons[rng.below(plan.cartons.size)]] {
+    rest = judge(without(plan, c.id), rules)
+    back = Move { carton: c.id, x_mm: c.x_mm, y_mm: c.y_mm, z_mm: c.z_mm }
+    spot = find_spots(c, rest.stack, rules, false).first_where(each => each.move == back)
+      else panic("its own place is free")
+    expect Forecast(c, rest).could_work(spot)
+  }
+}
