@@ -49,8 +49,10 @@ pub fn Forecast.new(carton: Carton, rest: Judgment) -> Forecast {
 pub fn Forecast.needs_prop(self) -> Bool { not @props.is_empty() }
 
 pub fn Forecast.could_work(self, spot: Spot) -> Bool {
+  // The move adds a share for each floor and roof, and a roof's only share may now be rounded too.
+  rounding_g = F64(spot.floors.size + 2 * spot.roofs.size)
   @props.all(helps => spot.roofs.any(roof => helps[roof.at]))
-    and @watched.all(watched => @added_load(watched, spot) <= watched.room_g)
+    and @watched.all(watched => @added_load(watched, spot) <= watched.room_g + rounding_g)
 }
 
 fn Forecast.added_load(self, watched: Watched, spot: Spot) -> F64 {
@@ -100,8 +102,7 @@ fn reach_of(target: Size, stack: Stack) -> List<F64> {
   reach
 }
 
-// Each share of a divided weight is less than a gram out, both before and after the move. The rest
-// is for the contacts that the move adds.
+// Each share of a divided weight is less than a gram out, both before and after the move.
 fn rounding_allowance(reach: [F64], stack: Stack) -> F64 {
   var before = 0.0
   for footing in stack.footings {
@@ -110,5 +111,5 @@ fn rounding_allowance(reach: [F64], stack: Stack) -> F64 {
     }
   }
 
-  2.0 * before + 8.0
+  2.0 * before
 }
