@@ -49,8 +49,8 @@ pub fn Forecast.new(carton: Carton, rest: Judgment) -> Forecast {
 pub fn Forecast.needs_prop(self) -> Bool { not @props.is_empty() }
 
 pub fn Forecast.could_work(self, spot: Spot) -> Bool {
-  // The move adds a share for each floor and roof, and a roof's only share may now be rounded too.
-  rounding_g = F64(spot.floors.size + 2 * spot.roofs.size)
+  // Each contact that the move adds is rounded too.
+  rounding_g = F64(spot.floors.size + spot.roofs.size)
   @props.all(helps => spot.roofs.any(roof => helps[roof.at]))
     and @watched.all(watched => @added_load(watched, spot) <= watched.room_g + rounding_g)
 }
@@ -102,14 +102,15 @@ fn reach_of(target: Size, stack: Stack) -> List<F64> {
   reach
 }
 
-// Each share of a divided weight is less than a gram out, both before and after the move.
+// Dividing a weight carries less than a gram from each contact into the next. That only matters by
+// as much as the two differ in reach.
 fn rounding_allowance(reach: [F64], stack: Stack) -> F64 {
-  var before = 0.0
+  var grams = 0.0
   for footing in stack.footings {
-    if footing.contacts.size > 1 {
-      before += footing.contacts.sum(contact => reach[contact.below])
+    for k in 1..footing.contacts.size {
+      grams += (reach[footing.contacts[k].below] - reach[footing.contacts[k - 1].below]).abs()
     }
   }
 
-  2.0 * before
+  grams
 }
