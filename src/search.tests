@@ -79,6 +79,21 @@ test "a prop is found under many cartons, though it only works to the gram" {
   expect fix_for(plan_of(tins + [cereal, spare])) == to("spare", 0, 400, 0)
 }
 
+// Either tin tips the shelf by itself, and neither is the right height to prop it up.
+fn loaded_shelf() -> List<Carton> {
+  [
+    carton("base", 0, 0, 0),
+    carton("shelf", 150, 0, 200, height: 100),
+    carton("a", 450, 0, 300, width: 100, depth: 200, height: 100, weight: 9000),
+    carton("b", 450, 200, 300, width: 100, depth: 200, height: 100, weight: 9000),
+  ]
+}
+
+test "a load is moved from the free end of a shelf to where it holds the shelf down" {
+  rules = Rules { ..firm_rules(), min_support_percent: 60 }
+  expect fix_for(plan_of(loaded_shelf()), rules) == to("a", 250, 0, 300)
+}
+
 test "no move is suggested that would drop another carton" {
   expect fix_for(plan_of([carton("low", -10, 0, 0), carton("high", 0, 0, 200)])) is none
 }
