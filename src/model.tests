@@ -307,7 +307,6 @@ test "a suggested move drops nothing on the way, and then the pallet passes" (se
 fn any_fix(plan: Plan, rules: Rules) -> Move? {
   for c in plan.cartons {
     rest = without(plan, c.id)
-    still_tips = judge(rest, rules).faults.any(fault => fault is :tipping(_))
     for z_mm in Set.of([0] + rest.cartons.map(other => top(other))) {
       for x_mm in -cell..=5 * cell by cell {
         for y_mm in -cell..=4 * cell by cell {
@@ -316,11 +315,7 @@ fn any_fix(plan: Plan, rules: Rules) -> Move? {
             placed = move.place(c)
             is_set_down = z_mm == 0
               or rest.cartons.any(other => top(other) == z_mm and shared_cells(placed, other) > 0)
-            if is_set_down
-                and is_fix(move, plan, rules)
-                and not (still_tips and is_counterweight(move, plan, rules)) {
-              return move
-            }
+            if is_set_down and is_fix(move, plan, rules) { return move }
           }
         }
       }
@@ -328,17 +323,6 @@ fn any_fix(plan: Plan, rules: Rules) -> Move? {
   }
 
   none
-}
-
-// Whether a carton that tips without the moved one is left with the same support as before.
-fn is_counterweight(move: Move, plan: Plan, rules: Rules) -> Bool {
-  rest = without(plan, move.carton)
-  after = move.applied_to(plan)
-  judge(rest, rules).faults.any(
-    fault => fault is :tipping(f) and rest.cartons.any(c => {
-      c.id == f.carton and held_cells(c, rest, rules) == held_cells(c, after, rules)
-    })
-  )
 }
 
 test "the search misses no fix on the grid" (seed: u64) {
