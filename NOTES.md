@@ -48,7 +48,8 @@ SPEC.md is a brief, so these were decided here. The owner may want them otherwis
 - A move keeps a carton upright, and may give it a quarter turn. Both of its places need a straight
   way in, from above or from a side. While it's out, no carton may newly be crushed, unsupported or
   tipping.
-- A carton may be suggested as a prop under another, but never as a counterweight on one that tips.
+- A carton may be suggested as a prop under another. It's suggested as a counterweight on one that
+  tips only if no other move is found.
 - Shares are whole grams, so a load can go up by a gram when weight comes off, or down when it goes
   on. Adding weight is never suggested as the cure for a crush.
 - Places are tried on a 10 mm grid (300 steps, if that would be over 3 m), and lined up with the

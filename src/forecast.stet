@@ -1,9 +1,11 @@
 // Rules out most places for a carton without judging the whole plan for each. Apart from rounding,
 // a load is a weighted sum of the weights above it, so the effect of one more carton can be worked
 // out from the few that it touches. A place that gets through is still judged in full.
+import ./faults { Fault }
 import ./judging { Judgment }
 import ./plan { Carton }
-import ./spots { Spot, Touch }
+import ./seesaw { Seesaw }
+import ./spots { Spot }
 import ./stack { Stack }
 
 // A carton that's crushed, or that the moved carton's weight could crush.
@@ -23,10 +25,12 @@ pub type Forecast {
   watched: List<Watched>,
   // For each carton that's in danger, the cartons that a prop could go under to help it.
   props: List<List<Bool>>,
+  // The cartons that tip, if they may be weighed down and so need no prop.
+  pub readonly seesaws: List<Seesaw>,
 }
 
 // `rest` is the judgment of the plan without the carton.
-pub fn Forecast.new(carton: Carton, rest: Judgment) -> Forecast {
+pub fn Forecast.new(carton: Carton, rest: Judgment, may_weigh_down: Bool = false) -> Forecast {
   stack = rest.stack
   var watched = List<Watched>(), passed_g = List<Int>()
   for at, other in stack.cartons {
@@ -42,7 +46,21 @@ pub fn Forecast.new(carton: Carton, rest: Judgment) -> Forecast {
     if footing.is_floating { 0 } else { footing.contacts.sum(contact => contact.patch.area()) }
   })
 
-  Forecast { weight_g: carton.weight_g, passed_g, footing_mm2, watched, props: props_needed(rest) }
+  var props = List<List<Bool>>(), seesaws = List<Seesaw>()
+  for fault in rest.faults {
+    if fault is not :crushed(_) | :unsupported(_) | :tipping(_) { continue }
+    id = fault.cartons()[0]
+    at = stack.cartons.find_where(each => each.id == id) else panic("a fault names a carton")
+    if may_weigh_down and fault is :tipping(_) {
+      // Faults come from the bottom up, and what a falling carton passes down is only a guess.
+      seesaws.retain(lower => lower.reach[at] == 0.0)
+      seesaws.push(Seesaw { at, reach: reach_of(at, stack) })
+    } else {
+      props.push(cartons_to_prop(fault, at, stack))
+    }
+  }
+
+  Forecast { weight_g: carton.weight_g, passed_g, footing_mm2, watched, props, seesaws }
 }
 
 // Whether some carton is in danger unless the moved one goes in under another, as a prop.
@@ -73,19 +91,10 @@ fn Forecast.added_load(self, watched: Watched, spot: Spot) -> F64 {
 
 // An unsupported carton needs a prop right under it. A crushed one needs it under a carton that
 // weighs on it, and either may do for one that tips.
-fn props_needed(rest: Judgment) -> List<List<Bool>> {
-  cartons = rest.stack.cartons
-  var props = List<List<Bool>>()
-  for fault in rest.faults {
-    if fault is not :crushed(_) | :unsupported(_) | :tipping(_) { continue }
-    id = fault.cartons()[0]
-    at = cartons.find_where(carton => carton.id == id) else panic("a fault names a carton")
-    var helps = reach_of(at, rest.stack).map(part => part > 0.0 and fault is not :unsupported(_))
-    helps[at] = fault is not :crushed(_)
-    props.push(helps)
-  }
-
-  props
+fn cartons_to_prop(fault: Fault, at: Size, stack: Stack) -> List<Bool> {
+  var helps = reach_of(at, stack).map(part => part > 0.0 and fault is not :unsupported(_))
+  helps[at] = fault is not :crushed(_)
+  helps
 }
 
 fn reach_of(target: Size, stack: Stack) -> List<F64> {

@@ -8,6 +8,7 @@ import ./laws {
   leans_past, resting_mm2,
 }
 import ./loads { Loads, is_passed_down, pass_down }
+import ./mass { Mass }
 import ./plan { Carton, Pallet, Plan, Rules }
 import ./separation { separation_faults }
 import ./stack { Stack }
@@ -16,6 +17,7 @@ import ./tipping { Steadiness, find_tipping, forces_in }
 pub data Judgment {
   stack: Stack,
   loads: Loads,
+  masses: List<Mass>,
   presses: ProofOnly<List<Press>>,
   faults: List<Fault>,
 }
@@ -37,7 +39,7 @@ pub fn judge(plan: Plan, rules: Rules) -> Judgment {
 
   stack = Stack(plan, rules.contact_gap_mm)
   loads = pass_down(stack)
-  Steadiness { tips, presses } = find_tipping(stack)
+  Steadiness { tips, masses, presses } = find_tipping(stack)
   var faults = List<Fault>()
   for at, carton in stack.cartons {
     // So far, every carton in danger is named, and every fault is real.
@@ -65,7 +67,7 @@ pub fn judge(plan: Plan, rules: Rules) -> Judgment {
 
   proof lean_ignores_order(stack.cartons, plan.cartons, plan.pallet)
   faults.append(balance_faults(stack.cartons, plan.pallet, rules.max_off_center_mm))
-  Judgment { stack, loads, presses, faults }
+  Judgment { stack, loads, masses, presses, faults }
 }
 
 // The faults that depend only on where cartons are, and not on what they weigh.

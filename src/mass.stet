@@ -36,6 +36,10 @@ pub fn Mass.plus(self, other: Mass) -> Mass {
   }
 }
 
+pub fn Mass.minus(self, other: Mass) -> Mass {
+  @plus(Mass { ng: -other.ng, x_moment: -other.x_moment, y_moment: -other.y_moment })
+}
+
 pub fn Mass.total(parts: [Mass]) -> Mass {
   claim result.burden() == total_burden(parts)
 

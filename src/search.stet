@@ -24,12 +24,19 @@ pub fn find_fix(plan: Plan, rules: Rules, judgment: Judgment) -> Move? {
     )
   }
 
-  for carton in cartons_to_try(judgment) {
-    if find_fix_by(carton, plan, rules, judgment) is some(move) { return move }
+  // A counterweight is the last resort, since the stack then stands only while it stays put.
+  cartons = cartons_to_try(judgment)
+  for may_weigh_down in [false, true] {
+    if may_weigh_down and not any_tips(judgment) { break }
+    for carton in cartons {
+      if find_fix_by(carton, plan, rules, judgment, may_weigh_down) is some(move) { return move }
+    }
   }
 
   none
 }
+
+fn any_tips(judgment: Judgment) -> Bool { judgment.faults.any(fault => fault is :tipping(_)) }
 
 // The easiest for the picker come first: those with nothing above them, then those that a fault
 // names, and then the lightest.
@@ -59,7 +66,13 @@ fn could_cure(carton: Carton, fault: Fault) -> Bool {
   }
 }
 
-fn find_fix_by(carton: Carton, plan: Plan, rules: Rules, judgment: Judgment) -> Move? {
+fn find_fix_by(
+  carton: Carton,
+  plan: Plan,
+  rules: Rules,
+  judgment: Judgment,
+  may_weigh_down: Bool,
+) -> Move? {
   claim if result is some(move) { is_fix(move, plan, rules) }
   claim if result is some(move) { can_be_made(move, plan, move.applied_to(plan), rules) }
   claim if result is some(move) and can_be_judged(plan, rules) {
@@ -76,14 +89,16 @@ fn find_fix_by(carton: Carton, plan: Plan, rules: Rules, judgment: Judgment) -> 
   if not is_reachable(carton, rest.cartons) { return none }
   left = judge(rest, rules)
   if not is_safe_to_lift(carton.id, judgment, left) { return none }
+  if may_weigh_down and not any_tips(left) { return none }
 
-  forecast = Forecast(carton, left)
+  forecast = Forecast(carton, left, may_weigh_down)
   var spots = find_spots(carton, left.stack, rules, forecast.needs_prop())
   spots.retain(spot => forecast.could_work(spot))
   spots.sort_by(spot => rank(spot, carton))
 
   for spot in spots {
     placed = spot.move.place(carton)
+    if not forecast.seesaws.all(seesaw => seesaw.could_level(spot, placed, left)) { continue }
     if not rest.cartons.all(other => may_be_neighbors(placed, other, rules)) { continue }
     if not is_reachable(placed, rest.cartons) { continue }
     if spot.roofs.is_empty() and tips_unloaded(placed, left.stack) { continue }

@@ -94,6 +94,13 @@ test "a load is moved from the free end of a shelf to where it holds the shelf d
   expect fix_for(plan_of(loaded_shelf()), rules) == to("a", 250, 0, 300)
 }
 
+test "a prop is preferred to a counterweight, though it's heavier" {
+  rules = Rules { ..firm_rules(), min_support_percent: 60 }
+  spare = carton("spare", 800, 400, 0, weight: 20_000)
+  expect fix_for(plan_of(loaded_shelf() + [spare]), rules) is some(move)
+    and (move.carton, move.z_mm) == ("spare", 0)
+}
+
 test "no move is suggested that would drop another carton" {
   expect fix_for(plan_of([carton("low", -10, 0, 0), carton("high", 0, 0, 200)])) is none
 }

@@ -159,7 +159,7 @@ fn with_one_more(edit rng: random.Rng, plan: Plan) -> Plan {
 
 // Returns each stack that was tried. A carton stays only if the library sees nothing tip, so the
 // stacks grow toward whatever it overlooks.
-fn leaning_stacks(seed: u64) -> List<Plan> {
+pub fn leaning_stacks(seed: u64) -> List<Plan> {
   var rng = random.new(seed), standing = plan_of([], 5 * cell, 3 * cell), tried = List<Plan>()
   for _ in 0..40 {
     plan = with_one_more(edit rng, standing)

@@ -16,6 +16,8 @@ import ./stack { Contact, Stack, find_footing, is_footing }
 pub data Steadiness {
   // For each carton, whether it tips.
   tips: List<Bool>,
+  // For each carton, its weight together with all that presses on it.
+  masses: List<Mass>,
   // The presses that this was decided by, which only the claims need.
   presses: ProofOnly<List<Press>>,
 }
@@ -40,7 +42,7 @@ pub fn find_tipping(stack: Stack) -> Steadiness {
     bear_down(edit masses, edit presses, stack, at, parts)
   }
 
-  Steadiness { tips, presses }
+  Steadiness { tips, masses, presses }
 }
 
 // `parts` is how the carton's mass was divided among its contacts. One that nothing holds up has
