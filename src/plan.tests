@@ -37,3 +37,8 @@ test "a name is one printable line" {
   expect is_name("Müsli 12")
   expect not is_name(each("", " ", "a\nPASS", "a\u{1b}[2J"))
 }
+
+test "a name has something to see" {
+  expect not is_name(each("\u{ad}", "\u{3164}", "\u{fe0f}", " \u{ad} "))
+  expect is_name("Früh\u{ad}stück")
+}
