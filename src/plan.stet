@@ -1,5 +1,6 @@
 // What the library is given: a pallet's stacking plan, and the warehouse's rules.
 import json { Json }
+import unicode
 import ./geometry { Block, Rect, Span }
 import ./laws { can_be_judged, can_exist, is_in_same_space, lists_all_goods }
 
@@ -18,7 +19,12 @@ pub type Percent = Int where 0 <= it <= 100
 pub type Name = Text where is_name(it), "must be printable, and not blank"
 
 fn is_name(text: Str) -> Bool {
-  not text.is_blank() and not text.char_list().any(char => char.is_unsafe_to_print())
+  chars = text.char_list()
+  chars.any(char => is_visible(char)) and not chars.any(char => char.is_unsafe_to_print())
+}
+
+fn is_visible(char: Char) -> Bool {
+  not "{char}".is_blank() and not unicode.is_default_ignorable(char)
 }
 
 pub data Pallet { width_mm: Length, depth_mm: Length }
