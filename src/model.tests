@@ -303,26 +303,77 @@ test "a suggested move drops nothing on the way, and then the pallet passes" (se
   }
 }
 
-// Tries every cell for every carton, with none of the search's shortcuts.
-fn any_fix(plan: Plan, rules: Rules) -> Move? {
-  for c in plan.cartons {
-    rest = without(plan, c.id)
-    for z_mm in Set.of([0] + rest.cartons.map(other => top(other))) {
-      for x_mm in -cell..=5 * cell by cell {
-        for y_mm in -cell..=4 * cell by cell {
-          for is_turned in [false, true] {
-            move = Move { carton: c.id, x_mm, y_mm, z_mm, is_turned }
-            placed = move.place(c)
-            is_set_down = z_mm == 0
-              or rest.cartons.any(other => top(other) == z_mm and shared_cells(placed, other) > 0)
-            if is_set_down and is_fix(move, plan, rules) { return move }
-          }
+// Returns each move that sets this carton down on the grid, whether or not there's room for it.
+fn grid_moves(c: Carton, plan: Plan) -> List<Move> {
+  others = plan.cartons.filter(other => other != c)
+  var moves = List<Move>()
+  for z_mm in Set.of([0] + others.map(other => top(other))) {
+    for x_mm in -cell..=5 * cell by cell {
+      for y_mm in -cell..=4 * cell by cell {
+        for is_turned in [false, true] {
+          move = Move { carton: c.id, x_mm, y_mm, z_mm, is_turned }
+          placed = move.place(c)
+          is_set_down =
+            z_mm == 0 or others.any(other => top(other) == z_mm and shared_cells(placed, other) > 0)
+          if is_set_down { moves.push(move) }
         }
       }
     }
   }
 
-  none
+  moves
+}
+
+// Tries every cell for every carton, with none of the search's shortcuts.
+fn any_fix(plan: Plan, rules: Rules) -> Move? {
+  plan.cartons.flat_map(c => grid_moves(c, plan)).first_where(move => is_fix(move, plan, rules))
+}
+
+fn collides(c: Carton, others: [Carton]) -> Bool {
+  others.any(other => c.z_mm < top(other) and other.z_mm < top(c) and shared_cells(c, other) > 0)
+}
+
+// Slides the carton up or to one side, a cell at a time, until it's clear of the stack.
+fn slides_out(c: Carton, others: [Carton]) -> Bool {
+  [(0, 0, 1), (1, 0, 0), (-1, 0, 0), (0, 1, 0), (0, -1, 0)].any(((x, y, z)) => {
+    for mm in 0..=30 * cell by cell {
+      slid = Carton { ..c, x_mm: c.x_mm + x * mm, y_mm: c.y_mm + y * mm, z_mm: c.z_mm + z * mm }
+      if collides(slid, others) { return false }
+    }
+
+    true
+  })
+}
+
+// Returns each carton that's crushed, unsupported or tipping, with which of those it is.
+fn dangers(plan: Plan, rules: Rules) -> List<(Text, Text)> {
+  judge(plan, rules).faults.filter_map(fault => match fault {
+    :crushed(f) => (f.carton, "crushed")
+    :unsupported(f) => (f.carton, "unsupported")
+    :tipping(f) => (f.carton, "tipping")
+    else => none
+  })
+}
+
+// The proofs only say that a move that's accepted is safe, so they'd allow refusing them all.
+test "a move is accepted exactly if it can be made safely and the pallet then passes" (seed: u64) {
+  set_time_limit(120s)
+  (plan, rules) = random_case(seed)
+  for c in plan.cartons {
+    others = plan.cartons.filter(other => other != c)
+    can_take_out = slides_out(c, others)
+      and dangers(Plan { ..plan, cartons: others }, rules).all(((id, kind)) => {
+        dangers(plan, rules).has((id, kind))
+          and (kind == "crushed" or not rests_on(named(id, plan), c, rules))
+      })
+
+    for move in grid_moves(c, plan) {
+      is_safe_fix = can_take_out
+        and slides_out(move.place(c), others)
+        and judge(move.applied_to(plan), rules).faults.is_empty()
+      expect is_fix(move, plan, rules) == is_safe_fix
+    }
+  }
 }
 
 test "the search misses no fix on the grid" (seed: u64) {

@@ -52,6 +52,20 @@ test "a carton comes out from under a bridge that stands without it" {
   })
 }
 
+// Whether this should be so is an open question in NOTES.md.
+test "a carton that's already crushed may carry more while another is out" {
+  lid = plan_of([
+    carton("cereal", 0, 0, 0, width: 200, max_load: 6000),
+    carton("soup", 200, 350, 0, width: 800),
+    carton("post", 1000, 0, 0, width: 200),
+    carton("lid", 0, 0, 200, width: 1200, weight: 18_000),
+  ])
+
+  expect judge(lid, lax_rules()).faults is [:crushed(before)] and before.load_g == 7200
+  expect judge(without(lid, "soup"), lax_rules()).faults is [:crushed(out)] and out.load_g == 9000
+  expect is_fix(to("soup", 200, 0, 0), lid, lax_rules())
+}
+
 test "a counterweight isn't lifted off a carton that would then tip" {
   seesaw = plan_of([
     carton("base", 0, 0, 0),
