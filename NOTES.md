@@ -15,8 +15,21 @@ SPEC.md is a brief, so these were decided here. The owner may want them otherwis
    center of weight is near the pallet's center.
 5. **Should a lopsided load be divided by area for crushing too?** SPEC.md says by contact area, so
    it is. But cans at one end of a bridge really put nearly all their weight on the post at that
-   end, which could be crushed in a plan that passes. Tipping does follow that leverage, since by
-   area alone it passed stacks that would fall.
+   end, which could be crushed in a plan that passes. With 20 kg of cans over one of two equal
+   posts, that post is judged on about 10 kg, and really carries at least 18. Tipping does follow
+   that leverage, and crushing could be judged on the larger of the two loads.
+6. **Should a stack pass if any division of its loads lets it stand?** Only one division is tried,
+   so some stacks with bridges are named as tipping though they could stand, and rarely, a pallet
+   gets another verdict when it's turned around. Of random mixed pallets built to a rule of 75%
+   support, none was wrongly named. At 60% about 3 in 100 were, and at 50% about 7, which is nearly
+   a third of those that were said to tip. Trying every division would pass those, but also stacks
+   that stand only because a bridge pins a carton down.
+7. **May a move make a crush worse for a moment?** Yes. A carton that's already crushed may carry
+   more while the moved one is out, such as 9 kg in place of 7.2, with a limit of 6. Refusing that
+   would be safer for a pallet that's already built, and would lose some fixes.
+8. **How fine must the search for a move be?** SPEC.md says any single move, but places are tried
+   every 10 mm, so a fix that works only within a few millimeters can be missed. Trying every
+   millimeter would be about 100 times slower, for places that a picker could hardly hit.
 
 ## Rules that must always hold
 1. The weight reaching the pallet equals the cartons' total weight, to the gram.
@@ -27,7 +40,8 @@ SPEC.md is a brief, so these were decided here. The owner may want them otherwis
    or next to or above goods that it must be kept from, or with its load too far off center.
 6. The order in which the cartons are listed doesn't change the answer.
 7. A pallet never passes with a stack that would fall under its own weight.
-8. Every fault is true of the carton that it names, so a plan that breaks no rule passes.
+8. Every fault is true of the carton that it names, so a plan that breaks no rule passes. Under a
+   bridge, tipping is true only of the division that's tried (question 6).
 
 ## Other rules
 - A value that's exactly at a limit passes. But a carton whose center of weight is exactly on the
@@ -42,6 +56,7 @@ SPEC.md is a brief, so these were decided here. The owner may want them otherwis
   Friction, wrap and braking aren't modeled.
 - The gap between goods is the shortest straight line, whatever is in between. Cartons that rest on
   each other across the contact gap are touching.
+- A carton that overhangs on several sides is named once, for the side where it's furthest out.
 - A load that's off center names the carton that pulls it that way the hardest.
 - A plan is refused, with no verdict, if cartons overlap, an id is repeated, a name is blank or
   unprintable, a field is unknown, or a carton is no taller than the contact gap.

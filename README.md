@@ -59,7 +59,8 @@ handling.stet. The proofs start at a `Plan` and end at the `Report`.
 - The weight reaching the pallet equals the cartons' total weight, to the gram.
 - A carton passes its weight and all of its load to exactly the cartons that it rests on, or from
   mid-air, those that it would land on. Each share is within a gram of its proportion by contact
-  area. A carton's load is all that it's passed.
+  area. A carton's load is all that it's passed. Crushing is judged on that, though a lopsided
+  bridge really puts more on its nearer post (see NOTES.md).
 - The report's table lists every carton, with those same loads and shares.
 
 **The verdict**
@@ -83,7 +84,7 @@ suggested. That check is proved to mean all of this:
 - The move changes one carton's place, and may turn it. Every other carton stays as it was.
 - Its new place is free, and both of its places have a straight way in.
 - While it's out, no carton is newly unsupported, crushed or tipping, and none that rested on it is
-  unsupported or tipping at all.
+  unsupported or tipping at all. One that's already crushed may carry more.
 - The plan then has no faults, so no carton is unsupported.
 
 ## What's only tested
@@ -91,8 +92,10 @@ suggested. That check is proved to mean all of this:
   contacts. On random leaning stacks, each tower that stands by itself is compared with its center
   of weight, and each pass with a linear program for whether the stack can stand.
 - That the search finds a move if there's one on its grid (see NOTES.md), and which it prefers. On
-  small random pallets, it's compared with trying every place. That the check of a move accepts a
-  safe one is tested by examples, since the proofs would allow it to refuse them all.
+  small random pallets, it's compared with trying every place. Its shortcuts for crushing and for
+  counterweights are compared with the full judgment.
+- That the check of a move accepts every safe one, since the proofs would allow it to refuse them
+  all. Each move on the grid is compared with a plain model.
 - That each carton with an overhang, height or separation fault gets its own fault, the figures in
   faults other than crushing, and which cartons are named as crushing another, as pulling the load
   off center, and at a move's two ends. These are compared with a plain model.
@@ -101,6 +104,7 @@ suggested. That check is proved to mean all of this:
 - Reading and writing JSON, where ranges and names are checked at run time, and the wording.
 
 ## Speed
-A verdict on 2,160 cartons takes about 10 ms. The search for a move took under half a second on
-mixed pallets of 100 to 230 cartons, and up to 10 s on 2,160. The slowest case found took 74 s: 400
-interlocked cartons, with every bottom one rated at its load to the gram.
+A verdict on 2,160 cartons takes about 10 ms. The search for a move took under 2 s on mixed pallets
+of up to 100 cartons, and up to 16 s on about 2,000. The slowest cases found are 350 interlocked
+cartons with a rule of only 20% support and no fix. They took 23 s with every bottom carton rated at
+its load to the gram, and 2 minutes with a tipping carton under half of the stack.
