@@ -1,35 +1,7 @@
 # Notes
 
 ## Open questions
-SPEC.md is a brief, so these were decided here. The owner may want them otherwise.
-
-1. **May a move take out a carton that others rest on?** Only if they stay supported and balanced
-   while it's out, since the pallet may already be built. So "push the bottom carton in", with a
-   column standing on it, is never suggested.
-2. **Must a move fix everything?** Yes. A move that would still leave the pallet at restack isn't
-   suggested, and nor is a swap, which is two moves.
-3. **Where does the weight of a carton in mid-air go?** Onto whatever it would land on, and the
-   carton is reported as unsupported. A carton wholly beside the pallet is counted in the pallet's
-   load too, and is reported for overhang.
-4. **What is balance?** Two things: no carton tips off what it stands on, and the whole load's
-   center of weight is near the pallet's center.
-5. **Should a lopsided load be divided by area for crushing too?** SPEC.md says by contact area, so
-   it is. But cans at one end of a bridge really put nearly all their weight on the post at that
-   end, which could be crushed in a plan that passes. With 20 kg of cans over one of two equal
-   posts, that post is judged on about 10 kg, and really carries at least 18. Tipping does follow
-   that leverage, and crushing could be judged on the larger of the two loads.
-6. **Should a stack pass if any division of its loads lets it stand?** Only one division is tried,
-   so some stacks with bridges are named as tipping though they could stand, and rarely, a pallet
-   gets another verdict when it's turned around. Of random mixed pallets built to a rule of 75%
-   support, none was wrongly named. At 60% about 3 in 100 were, and at 50% about 7, which is nearly
-   a third of those that were said to tip. Trying every division would pass those, but also stacks
-   that stand only because a bridge pins a carton down.
-7. **May a move make a crush worse for a moment?** Yes. A carton that's already crushed may carry
-   more while the moved one is out, such as 9 kg in place of 7.2, with a limit of 6. Refusing that
-   would be safer for a pallet that's already built, and would lose some fixes.
-8. **How fine must the search for a move be?** SPEC.md says any single move, but places are tried
-   every 10 mm, so a fix that works only within a few millimeters can be missed. Trying every
-   millimeter would be about 100 times slower, for places that a picker could hardly hit.
+None. The owner settled the first eight as they stood, and they're now among the other rules.
 
 ## Rules that must always hold
 1. The weight reaching the pallet equals the cartons' total weight, to the gram.
@@ -41,12 +13,20 @@ SPEC.md is a brief, so these were decided here. The owner may want them otherwis
 6. The order in which the cartons are listed doesn't change the answer.
 7. A pallet never passes with a stack that would fall under its own weight.
 8. Every fault is true of the carton that it names, so a plan that breaks no rule passes. Under a
-   bridge, tipping is true only of the division that's tried (question 6).
+   bridge, tipping is true only of the division that's tried.
+9. If I follow the steps of a restack, the pallet passes.
+10. No step makes a carton crushed, unsupported or tipping, or has me reach under another carton.
+11. No carton is lost, doubled or altered: each ends on the pallet or in the list of those left off,
+    and one that no step names stays where it was.
 
 ## Other rules
 - A value that's exactly at a limit passes. But a carton whose center of weight is exactly on the
   edge of its support tips, and one with no support fails even if the rules ask for 0%.
 - The deck is solid, and holds up only the part of a carton that's over it.
+- A carton in mid-air is unsupported, and its weight goes onto whatever it would land on. One that's
+  wholly beside the pallet is counted in the pallet's load too, and is reported for overhang.
+- Crushing is judged on loads divided by contact area, even under a lopsided bridge.
+- Balance is two things: no carton tips, and the load's center of weight is near the pallet's.
 - A carton's weight is at its center. It tips if that weight, together with its load, isn't inside
   the outline of its contacts. A load on one carton presses straight under its own center. A load on
   several is divided by area, and presses at the middle of each contact, shifted by as much as it
@@ -60,9 +40,11 @@ SPEC.md is a brief, so these were decided here. The owner may want them otherwis
 - A load that's off center names the carton that pulls it that way the hardest.
 - A plan is refused, with no verdict, if cartons overlap, an id is repeated, a name is blank or
   unprintable, a field is unknown, or a carton is no taller than the contact gap.
+- A move has to fix everything, and a swap is two moves.
 - A move keeps a carton upright, and may give it a quarter turn. Both of its places need a straight
   way in, from above or from a side. While it's out, no carton may newly be crushed, unsupported or
-  tipping.
+  tipping, and those that rested on it have to stay supported and balanced. One that's already
+  crushed may carry more.
 - A carton may be suggested as a prop under another. It's suggested as a counterweight on one that
   tips only if no other move is found.
 - Shares are whole grams, so a load can go up by a gram when weight comes off, or down when it goes
@@ -73,3 +55,22 @@ SPEC.md is a brief, so these were decided here. The owner may want them otherwis
 - One move is suggested. Cartons with nothing above them are tried first, then those that a fault
   names, then the lightest. It goes to the best supported place, then the one on the fewest cartons,
   then one that needs no turn, then the nearest.
+
+## Rules for the steps of a restack
+- Steps are given only on request, and only for a plan that fails and has no single move.
+- All the taking off comes first. A carton comes off once at most, and goes back once at most.
+- A carton is taken off or put down only with nothing anywhere straight above it. It stays upright,
+  and may get a quarter turn. "Back where it was" is the same place and height, not turned.
+- After every step, no carton is crushed, unsupported or tipping, unless it was in that same danger
+  just before the step. So a carton has to stand as it's put down, before anything weighs it down.
+  Being off center matters only at the end.
+- Cartons come off highest first and go back lowest first, by their bottoms. Ties go left to right,
+  then front to back. A carton waits its turn longer only if its step would be unsafe, or would
+  leave no safe way to finish.
+- The best restack has the fewest cartons left off, whatever they weigh, then the fewest taken off,
+  then the fewest in a new place. Places are chosen as for a single move. The search may miss the
+  best.
+- No carton is left off that one more step, to a place that a single move would try, could add with
+  a pass. If none can stay, the steps end with an empty pallet.
+- No carton is taken off just to be put back, unless the other steps need that.
+- A mixed pallet of 100 cartons takes under 10 seconds.
