@@ -1,4 +1,5 @@
 // Plans and rules for the other tests to start from.
+import ./moves { Move }
 import ./plan { Carton, Pallet, Plan, Rules }
 
 // Rules that forbid as little as possible, so that a test can tighten the one that it's about.
@@ -40,4 +41,27 @@ pub fn carton(
 
 pub fn plan_of(cartons: [Carton], width: Int = 1200, depth: Int = 800) -> Plan {
   Plan { pallet: Pallet { width_mm: width, depth_mm: depth }, cartons }
+}
+
+// Rules like a real warehouse's, except that any load is near enough to the center.
+pub fn snug_rules(min_support_percent: Int = 75) -> Rules {
+  Rules { ..lax_rules(), min_support_percent, max_overhang_mm: 0 }
+}
+
+// The soup sticks out. The tray tips if it holds the peas without the beans.
+pub fn loaded_tray() -> Plan {
+  plan_of(
+    [
+      carton("soup", -20, 0, 0, weight: 5000),
+      carton("tray", 0, 0, 200, width: 600, height: 50),
+      carton("beans", 0, 0, 250, width: 200, weight: 10_000, max_load: 0),
+      carton("peas", 400, 0, 250, width: 200, weight: 8000, max_load: 0),
+    ],
+    600,
+    400,
+  )
+}
+
+pub fn move_to(id: Str, x_mm: Int, y_mm: Int, z_mm: Int) -> Move {
+  Move { carton: id, x_mm, y_mm, z_mm }
 }
