@@ -1,7 +1,7 @@
 // Decides whether some steps safely restack a plan. The search for steps only proposes, and this
 // has the last word.
 import ./faults { Fault }
-import ./judging { Judgment, judge }
+import ./judging { judge }
 import ./moves { Move }
 import ./plan { Carton, Plan, Rules }
 
@@ -54,7 +54,7 @@ fn can_take_next(steps: Steps, done: Size, plan: Plan, rules: Rules) -> Bool {
 
   is_in_reach
     and after.problem(rules) is none
-    and newly_in_danger(judge(before, rules), judge(after, rules)) is none
+    and newly_in_danger(judge(before, rules).faults, judge(after, rules).faults) is none
 }
 
 // Whether the carton is on the one pallet, with nothing above it, and isn't on the other.
@@ -65,8 +65,8 @@ fn is_lifted(id: Str, on: Plan, off: Plan) -> Bool {
 }
 
 // Returns the highest carton that's crushed, unsupported or tipping, and wasn't so before.
-pub fn newly_in_danger(before: Judgment, after: Judgment) -> Text? {
-  fault = try after.faults.last_where(now => is_new_danger(now, before.faults))
+pub fn newly_in_danger(before: [Fault], after: [Fault]) -> Text? {
+  fault = try after.last_where(now => is_new_danger(now, before))
   fault.cartons()[0]
 }
 
