@@ -1,5 +1,6 @@
 // What every part of the search for a restack shares: the plan as given, and the work done so far.
 import ./judging { Judgment, judge }
+import ./moves { Move }
 import ./plan { Carton, Plan, Rules }
 import ./stack { Stack }
 
@@ -21,6 +22,25 @@ pub fn Job.new(plan: Plan, rules: Rules) -> Job {
 // Returns the carton as it is in the plan as given.
 pub fn Job.home(self, id: Str) -> read Carton {
   @homes.get(id) else panic("the search only knows the plan's cartons")
+}
+
+pub fn Job.is_home(self, carton: Carton) -> Bool { carton == @home(carton.id) }
+
+// Returns the move that puts a carton here, from where it was.
+pub fn Job.move_to(self, placed: Carton) -> Move {
+  Move {
+    carton: placed.id,
+    x_mm: placed.x_mm,
+    y_mm: placed.y_mm,
+    z_mm: placed.z_mm,
+    is_turned: placed.width_mm != @home(placed.id).width_mm,
+  }
+}
+
+// Returns the plan's cartons that aren't among these.
+pub fn Job.missing_from(self, cartons: [Carton]) -> List<Carton> {
+  ids = Set.of(cartons.map(carton => carton.id[..]))
+  @plan.cartons.filter(carton => not ids.has(carton.id))
 }
 
 pub fn Job.judge(edit self, take cartons: List<Carton>) -> Judgment {

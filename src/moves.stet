@@ -31,6 +31,10 @@ pub fn Move.place(self, carton: Carton) -> Carton {
   }
 }
 
+internal fn Move.distance_mm(self, from: Carton) -> Int {
+  (@x_mm - from.x_mm).abs() + (@y_mm - from.y_mm).abs() + (@z_mm - from.z_mm).abs()
+}
+
 pub fn Move.applied_to(self, plan: Plan) -> Plan {
   claim is_after(result, self, plan)
 

@@ -113,8 +113,6 @@ fn find_fix_by(
 // turn, and then the nearest. By distance alone, a crushing carton would only be slid partly off.
 fn rank(spot: Spot, carton: Carton) -> (Int, Int, Bool, Int, Int, Int, Int) {
   move = spot.move
-  distance = (move.x_mm - carton.x_mm).abs()
-    + (move.y_mm - carton.y_mm).abs()
-    + (move.z_mm - carton.z_mm).abs()
+  distance = move.distance_mm(carton)
   (-spot.held_mm2, spot.floors.size, move.is_turned, distance, move.z_mm, move.y_mm, move.x_mm)
 }
