@@ -8,7 +8,7 @@ import ./plan { Carton, Distance, Offset, Pallet, Rules }
 import ./stack { Stack }
 
 // Positions are tried every 10 mm, or in 300 steps across a surface that's longer than 3 m.
-const grid_mm = 10
+pub const finest_grid_mm = 10
 const max_grid_steps = 300
 
 // `at` is a position in the stack's cartons.
@@ -22,61 +22,118 @@ data Neighbor { at: Size, block: Block }
 // What matters to a carton whose base is at one height.
 data Level {
   z_mm: Distance,
-  // The cartons that it could rest on, could run into, and could have resting on it.
+  grid_mm: Int,
+  // The cartons that it could rest on, could line up beside, and could have resting on it.
   floors: List<Neighbor>,
   walls: List<Neighbor>,
   roofs: List<Neighbor>,
+  // Those whose footprints it has to stay out of.
+  obstacles: List<Neighbor>,
 }
 
 // `rest` is the stack without the carton. With `must_bear`, only places under a carton are listed.
 pub fn find_spots(carton: Carton, rest: Stack, rules: Rules, must_bear: Bool) -> List<Spot> {
-  neighbors =
-    List.filled_by(rest.cartons.size, at => Neighbor { at, block: rest.cartons[at].block() })
+  neighbors = neighbors_in(rest)
   lean = Lean.of(rest.cartons, rest.pallet)
 
   var spots = List<Spot>()
-  for height in Set.of([0] + neighbors.map(each => each.block.z.to)) {
-    z_mm = Distance.of(height) else continue
+  for z_mm in find_heights(carton, rest, rules) {
     level = Level.at(z_mm, carton.height_mm, neighbors, rules.contact_gap_mm)
     if must_bear and level.roofs.is_empty() { continue }
-
-    for is_turned in [false, true] {
-      if is_turned and carton.width_mm == carton.depth_mm { continue }
-      start = Move { carton: carton.id, x_mm: carton.x_mm, y_mm: carton.y_mm, z_mm, is_turned }
-      placed = start.place(carton)
-      if height_fault(placed, rules) is not none { continue }
-
-      (xs, ys) = level.balanced_positions(placed, lean, rest.pallet, rules)
-      for x_mm in xs {
-        x = Span { from: x_mm, to: x_mm + placed.width_mm }
-        row = level.across(x)
-        for y_mm in ys {
-          base = Rect { x, y: Span { from: y_mm, to: y_mm + placed.depth_mm } }
-          held_mm2 = row.held_mm2(base, rest.pallet) else continue
-          if not is_held_enough(held_mm2, base.area(), rules) { continue }
-          roofs = touches(base, row.roofs)
-          if must_bear and roofs.is_empty() { continue }
-          spots.push(Spot {
-            move: Move { ..start, x_mm, y_mm },
-            held_mm2,
-            floors: touches(base, row.floors),
-            roofs,
-          })
-        }
-      }
-    }
+    level.add_spots(edit spots, carton, lean, rest.pallet, rules, must_bear)
   }
 
   spots
 }
 
+// Lists those at one height that have nothing above them. The grid may be coarser than usual.
+pub fn find_open_spots(
+  carton: Carton,
+  rest: Stack,
+  rules: Rules,
+  z_mm: Distance,
+  grid_mm: Int,
+) -> List<Spot> {
+  neighbors = neighbors_in(rest)
+  level = Level {
+    ..Level.at(z_mm, carton.height_mm, neighbors, rules.contact_gap_mm),
+    grid_mm,
+    obstacles: neighbors.filter(each => each.block.z.to > z_mm),
+  }
+
+  var spots = List<Spot>()
+  level.add_spots(edit spots, carton, Lean.of(rest.cartons, rest.pallet), rest.pallet, rules, false)
+  spots
+}
+
+// Returns the heights that aren't too high for the carton, and have enough bare surface to hold it.
+pub fn find_heights(carton: Carton, rest: Stack, rules: Rules) -> List<Distance> {
+  var surfaces = rest.cartons.map(each => (each.block().z.to, each.block().footprint().area()))
+  for footing in rest.footings {
+    if footing.is_floating { continue }
+    for contact in footing.contacts { surfaces[contact.below].1 -= contact.patch.area() }
+  }
+
+  surfaces.retain(((_, bare_mm2)) => bare_mm2 > 0)
+  surfaces.insert(0, (0, rest.pallet.deck().area()))
+  Set.of(surfaces.map(((top, _)) => top)).filter_map(height => {
+    z_mm = try Distance.of(height)
+    bare_mm2 =
+      surfaces.sum(((top, mm2)) => if 0 <= z_mm - top <= rules.contact_gap_mm { mm2 } else { 0 })
+    fits = is_held_enough(bare_mm2, carton.block().footprint().area(), rules)
+      and height_fault(Carton { ..carton, z_mm }, rules) is none
+    if fits { z_mm } else { none }
+  })
+}
+
+fn neighbors_in(rest: Stack) -> List<Neighbor> {
+  List.filled_by(rest.cartons.size, at => Neighbor { at, block: rest.cartons[at].block() })
+}
+
 fn Level.at(z_mm: Distance, height_mm: Int, neighbors: [Neighbor], gap_mm: Int) -> Level {
   z = Span { from: z_mm, to: z_mm + height_mm }
+  walls = neighbors.filter(each => each.block.z.overlaps(z))
   Level {
     z_mm,
+    grid_mm: finest_grid_mm,
     floors: neighbors.filter(each => 0 <= z.from - each.block.z.to <= gap_mm),
-    walls: neighbors.filter(each => each.block.z.overlaps(z)),
+    walls,
     roofs: neighbors.filter(each => 0 <= each.block.z.from - z.to <= gap_mm),
+    obstacles: walls,
+  }
+}
+
+fn Level.add_spots(
+  self,
+  edit spots: List<Spot>,
+  carton: Carton,
+  rest: Lean,
+  pallet: Pallet,
+  rules: Rules,
+  must_bear: Bool,
+) {
+  for is_turned in [false, true] {
+    if is_turned and carton.width_mm == carton.depth_mm { continue }
+    start = Move { carton: carton.id, x_mm: carton.x_mm, y_mm: carton.y_mm, z_mm: @z_mm, is_turned }
+    placed = start.place(carton)
+    (xs, ys) = @balanced_positions(placed, rest, pallet, rules)
+    for x_mm in xs {
+      x = Span { from: x_mm, to: x_mm + placed.width_mm }
+      row = @across(x)
+      for y_mm in ys {
+        base = Rect { x, y: Span { from: y_mm, to: y_mm + placed.depth_mm } }
+        held_mm2 = row.held_mm2(base, pallet) else continue
+        if not is_held_enough(held_mm2, base.area(), rules) { continue }
+        roofs = touches(base, row.roofs)
+        if must_bear and roofs.is_empty() { continue }
+        spots.push(Spot {
+          move: Move { ..start, x_mm, y_mm },
+          held_mm2,
+          floors: touches(base, row.floors),
+          roofs,
+        })
+      }
+    }
   }
 }
 
@@ -113,7 +170,7 @@ fn Level.positions(
   high = min(furthest - 1, deck.to + rules.max_overhang_mm - size)
 
   var tries: List<Int> = [now.from, low, high]
-  step = max(grid_mm, (high - low).ceil_div(max_grid_steps))
+  step = max(@grid_mm, (high - low).ceil_div(max_grid_steps))
   for multiple in low.ceil_div(step)..=high.floor_div(step) { tries.push(multiple * step) }
   for span in [deck] + floors + @roofs.map(roof => axis(roof.block)) {
     tries.extend([span.from, span.to - size, (span.from + span.to - size) / 2])
@@ -132,16 +189,18 @@ fn Level.positions(
 fn Level.across(self, x: Span) -> Level {
   Level {
     z_mm: @z_mm,
+    grid_mm: @grid_mm,
     floors: @floors.filter(floor => floor.block.x.overlaps(x)),
-    walls: @walls.filter(wall => wall.block.x.overlaps(x)),
+    walls: [],
     roofs: @roofs.filter(roof => roof.block.x.overlaps(x)),
+    obstacles: @obstacles.filter(each => each.block.x.overlaps(x)),
   }
 }
 
 // Returns how much of a base would be held up, or none if a carton can't be put down there. The
 // level has to have been narrowed to the base by `across`.
 fn Level.held_mm2(self, base: Rect, pallet: Pallet) -> Int? {
-  if @walls.any(wall => wall.block.y.overlaps(base.y)) { return none }
+  if @obstacles.any(each => each.block.y.overlaps(base.y)) { return none }
   if @z_mm == 0 { return base.shared_with(pallet.deck())?.area() }
 
   // A carton that's put down touches something, though its other floors may be a little lower.

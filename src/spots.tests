@@ -53,3 +53,25 @@ test "a prop has to be under a carton" {
   rest = plan_of([carton("air", 790, 0, 200, width: 10)], 800, 400)
   expect places(carton("a", 0, 0, 0), rest, firm_rules(), must_bear: true) == [(400, 0, 0)]
 }
+
+test "an open place has nothing above it, however high" {
+  rest = Stack(plan_of([carton("air", 0, 0, 900, width: 25)], 600, 400), 0)
+  lefts =
+    find_open_spots(carton("a", 0, 0, 0), rest, firm_rules(), 0, 70).map(spot => spot.move.x_mm)
+  expect lefts == [70, 100, 140, 200]
+}
+
+test "a height is skipped if it's too high, or too little of it is bare" {
+  rest = plan_of([
+    carton("a", 0, 0, 0),
+    carton("b", 0, 0, 200, width: 100),
+    carton("c", 400, 0, 0, height: 300),
+  ])
+  expect find_heights(carton("d", 0, 0, 0), Stack(rest, 0), firm_rules()) == [0, 300]
+  expect find_heights(carton("d", 0, 0, 0, width: 300), Stack(rest, 0), firm_rules())
+    == [0, 200, 300]
+  expect find_heights(carton("d", 0, 0, 0), Stack(rest, 0), Rules {
+    ..firm_rules(),
+    max_height_mm: 499,
+  }) == [0]
+}
