@@ -56,7 +56,7 @@ pub fn Lean.is_within(self, one: Side, other: Side, max_off_center_mm: Int) -> B
 }
 
 // The unit is grams times half millimeters, since a carton's center can be between two whole ones.
-fn pull(carton: Carton, pallet: Pallet, side: Side) -> Int {
+pub fn pull(carton: Carton, pallet: Pallet, side: Side) -> Int {
   right = 2 * carton.x_mm + carton.width_mm - pallet.width_mm
   back = 2 * carton.y_mm + carton.depth_mm - pallet.depth_mm
   carton.weight_g * match side {

@@ -111,7 +111,7 @@ fn find_fix_by(
 
 // The best supported place comes first, then the one on the fewest cartons, then one that needs no
 // turn, and then the nearest. By distance alone, a crushing carton would only be slid partly off.
-fn rank(spot: Spot, carton: Carton) -> (Int, Int, Bool, Int, Int, Int, Int) {
+pub fn rank(spot: Spot, carton: Carton) -> (Int, Int, Bool, Int, Int, Int, Int) {
   move = spot.move
   distance = move.distance_mm(carton)
   (-spot.held_mm2, spot.floors.size, move.is_turned, distance, move.z_mm, move.y_mm, move.x_mm)
