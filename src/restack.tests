@@ -1,0 +1,34 @@
+import ./plan { KeepApart }
+import ./samples { carton, loaded_tray, move_to, plan_of, snug_rules }
+
+test "a buried carton is dug out and pushed in, and the rest go back where they were" {
+  expect find_restack(loaded_tray(), snug_rules(60)) == Steps {
+    take_off: ["peas", "beans", "tray", "soup"],
+    put_back: [
+      move_to("soup", 0, 0, 0),
+      move_to("tray", 0, 0, 200),
+      move_to("beans", 0, 0, 250),
+      move_to("peas", 400, 0, 250),
+    ],
+  }
+}
+
+test "it's better to take more off than to leave more off" {
+  rules = Rules {
+    ..snug_rules(),
+    keep_apart: [KeepApart { goods: "cleaning", from: "food", min_gap_mm: 500 }],
+  }
+
+  cartons = [
+    carton("bleach", 0, 0, 0, goods: "cleaning"),
+    carton("beans", 0, 0, 200),
+    carton("rice", 0, 0, 400),
+  ]
+
+  expect find_restack(plan_of(cartons, 400, 400), rules)?.left_off() == ["bleach"]
+}
+
+test "a carton that fits nowhere is left off, even if it's the only one" {
+  expect find_restack(plan_of([carton("a", 0, 0, 0)], 399, 400), snug_rules())
+    == Steps { take_off: ["a"], put_back: [] }
+}
