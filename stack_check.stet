@@ -8,7 +8,9 @@ import ./src/judging { Judgment, faultless_stack_stands, judge }
 import ./src/laws { can_be_judged, is_balanced, is_well_placed }
 import ./src/moves { held_up_by, is_fix, without }
 import ./src/plan
+import ./src/restack { find_restack }
 import ./src/search { find_fix }
+import ./src/steps { Steps }
 
 // What a caller gives.
 pub type Plan = plan.Plan
@@ -46,6 +48,9 @@ pub data Report {
   faults: List<Fault>,
   // A single move after which the plan passes, if one was found.
   fix: Fix?,
+  // Steps are looked for on request, if the plan fails and has no single move.
+  looked_for_steps: Bool = false,
+  restack: Restack? = none,
   pallet_load_g: Int,
   // From the bottom of the stack up.
   cartons: List<CartonLoad>,
@@ -54,14 +59,29 @@ pub data Report {
 // A move, with the cartons that a picker finds its two ends by. `onto` is empty for the deck.
 pub data Fix { move: Move, from_under: List<Text>, onto: List<Text>, under: List<Text> }
 
+// Steps after which the pallet passes. All the taking off comes first.
+pub data Restack {
+  take_off: List<Text>,
+  // Nothing is above a carton as it's handled, so `from_under` and `under` are empty.
+  put_back: List<Fix>,
+  // Those that go back just where they were.
+  returned: List<Text> = [],
+  // In the order that they came off.
+  left_off: List<Text>,
+  // The finished pallet, from the bottom up.
+  plan: Plan,
+}
+
 // `rests_on` is empty for a carton whose weight goes straight to the pallet.
 pub data CartonLoad { carton: Text, load_g: Int, max_load_g: Int, rests_on: List<Share> }
 
 pub data Share { carton: Text, grams: Int }
 
-pub Report is Json
+// The skipped fields are only there for the wording.
+pub Report is Json { skip looked_for_steps }
+pub Restack is Json { skip returned }
 
-pub fn check(plan: Plan, rules: Rules) -> Report fails Invalid {
+pub fn check(plan: Plan, rules: Rules, with_steps: Bool = false) -> Report fails Invalid {
   spec judged = judge(plan, rules)
 
   claim fails == not can_be_judged(plan, rules)
@@ -129,24 +149,49 @@ pub fn check(plan: Plan, rules: Rules) -> Report fails Invalid {
   proof faultless_stack_stands(judgment, plan, rules)
   passes = judgment.faults.is_empty()
   move = if passes { none } else { find_fix(plan, rules, judgment) }
+  looked_for_steps = with_steps and not passes and move is none
+  steps = if looked_for_steps { find_restack(plan, rules) } else { none }
   Report {
     verdict: if passes { :pass } else { :restack },
     faults: judgment.faults,
     fix: move.map(found => with_landmarks(found, judgment, judge(found.applied_to(plan), rules))),
+    looked_for_steps,
+    restack: steps.map(found => restack_by(found, plan, rules)),
     pallet_load_g: judgment.loads.on_pallet,
     cartons: List.filled_by(judgment.stack.cartons.size, at => carton_load(judgment, at)),
   }
 }
 
 fn with_landmarks(move: Move, before: Judgment, after: Judgment) -> Fix {
-  at = after.stack.cartons.find_where(carton => carton.id == move.carton)
-    else panic("a move keeps its carton")
   Fix {
     move,
     from_under: held_up_by(move.carton, before),
-    onto: carton_load(after, at).rests_on.map(share => share.carton),
+    onto: floors_of(move.carton, after),
     under: held_up_by(move.carton, after),
   }
+}
+
+fn restack_by(steps: Steps, plan: Plan, rules: Rules) -> Restack {
+  after = judge(steps.applied_to(plan), rules)
+  returned = steps.put_back.filter(move => {
+    plan.cartons.any(carton => carton.id == move.carton and move.place(carton) == carton)
+  })
+
+  Restack {
+    take_off: steps.take_off,
+    put_back: steps.put_back.map(move => {
+      Fix { move, from_under: [], onto: floors_of(move.carton, after), under: [] }
+    }),
+    returned: returned.map(move => move.carton),
+    left_off: steps.left_off(),
+    plan: Plan { pallet: plan.pallet, cartons: after.stack.cartons },
+  }
+}
+
+fn floors_of(id: Str, after: Judgment) -> List<Text> {
+  at = after.stack.cartons.find_where(carton => carton.id == id)
+    else panic("a move keeps its carton")
+  carton_load(after, at).rests_on.map(share => share.carton)
 }
 
 fn carton_load(judgment: Judgment, at: Size) -> CartonLoad {

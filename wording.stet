@@ -1,20 +1,24 @@
 // Puts a report into short lines for a picker.
 pub module
 
-import ./stack_check { CartonLoad, Fault, Fix, Report }
+import ./stack_check { CartonLoad, Fault, Fix, Report, Restack }
 
-// The first line is the verdict. A restack has one more for each fault, and then one for the fix.
+// The first line is the verdict. A restack has one more for each fault, and then the fix, or the
+// steps.
 pub fn instructions(report: Report) -> List<Text> {
   verdict = match report.verdict {
     :pass => "PASS"
     :restack => "RESTACK"
   }
 
-  count = report.cartons.size.with_noun("carton", "cartons")
-  var lines: List<Text> = ["{verdict}: {count}, {kg(report.pallet_load_g)}"]
+  var lines: List<Text> = ["{verdict}: {describe_total(report.cartons.size, report.pallet_load_g)}"]
   for fault in report.faults { lines.push("- {describe_fault(fault)}") }
   if report.fix is some(fix) {
-    lines.push("Fix: {describe_fix(fix)}")
+    lines.push("Fix: move {describe_move(fix)}")
+  } else if report.restack is some(restack) {
+    lines.append(describe_restack(restack, report.pallet_load_g))
+  } else if report.looked_for_steps {
+    lines.push("No safe steps were found. Rebuild around the cartons named above.")
   } else if report.verdict is :restack {
     lines.push("No single move was found that fixes this. Rebuild around the cartons named above.")
   }
@@ -22,9 +26,36 @@ pub fn instructions(report: Report) -> List<Text> {
   lines
 }
 
-fn describe_fix(fix: Fix) -> Text {
+fn describe_total(cartons: Int, grams: Int) -> Text {
+  "{cartons.with_noun("carton", "cartons")}, {kg(grams)}"
+}
+
+// `given_g` is the weight of the plan as given.
+fn describe_restack(restack: Restack, given_g: Int) -> List<Text> {
+  var steps = restack.take_off.map(id => "Take off {id}.")
+  for fix in restack.put_back {
+    if restack.returned.has(fix.move.carton) {
+      steps.push("Put {fix.move.carton} back where it was.")
+    } else {
+      steps.push("Put {describe_move(fix)}")
+    }
+  }
+
+  var lines: List<Text> = ["Steps:"]
+  for at, step in steps { lines.push("{at + 1}. {step}") }
+
+  kept_g = restack.plan.cartons.sum(carton => carton.weight_g)
+  lines.push("Then it passes: {describe_total(restack.plan.cartons.size, kept_g)}.")
+  if not restack.left_off.is_empty() {
+    lines.push("Left for another pallet: {listed(restack.left_off)} ({kg(given_g - kept_g)}).")
+  }
+
+  lines
+}
+
+fn describe_move(fix: Fix) -> Text {
   move = fix.move
-  var text = "move {move.carton}"
+  var text = copy move.carton
   if not fix.from_under.is_empty() { text.add(" from under {listed(fix.from_under)}") }
   text.add(if fix.onto.is_empty() { " onto the deck" } else { " onto {listed(fix.onto)}" })
   if not fix.under.is_empty() { text.add(", under {listed(fix.under)}") }

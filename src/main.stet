@@ -11,6 +11,7 @@ import stack_check/wording
 data Options {
   plan: cli.FileOrDash,  // the plan, as JSON, or - for standard input
   rules: cli.File,       // the warehouse's rules, as JSON
+  steps: Bool,           // if no single move will do, give the steps of a restack
   loads: Bool,           // also list what each carton carries
   json: Bool,            // print the whole report as JSON
 }
@@ -28,7 +29,7 @@ fn read_json<T: Json + Owned>(what: Str, path: Path?) -> T {
 fn check_files(options: Options) -> Report {
   rules = read_json<Rules>("rules", options.rules.path())
   plan = read_json<Plan>("plan", options.plan.path())
-  check(plan, rules) catch e { fail BadInput { message: "{e}" } }
+  check(plan, rules, with_steps: options.steps) catch e { fail BadInput { message: "{e}" } }
 }
 
 fn render(report: Report, options: Options) -> Text {

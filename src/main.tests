@@ -4,12 +4,13 @@ import server/scenarios { CommandResult, run_command, start_command, write_file 
 const rules: Str = embed "../examples/rules.json"
 const sound: Str = embed "../examples/sound.json"
 const crushed: Str = embed "../examples/crushed.json"
+const buried: Str = embed "../examples/buried.json"
 
 fn with_tool(scene: fn()) {
   scenarios.run(
     main,
     autostart: false,
-    files: [("rules", rules), ("sound", sound), ("crushed", crushed)],
+    files: [("rules", rules), ("sound", sound), ("crushed", crushed), ("buried", buried)],
     scene,
   )
 }
@@ -59,6 +60,57 @@ test "--json prints the whole report" with scenarios {
     expect report.at("faults").item(0).at("load_g").int() == 9600
     expect report.at("fix").at("move").at("z_mm").int() == 200
     expect report.at("pallet_load_g").int() == 51_600
+  })
+}
+
+test "--steps changes the answer only for a plan that fails and has no single move" with scenarios {
+  with_tool(() => {
+    args = "--rules rules {each("sound", "crushed")} {each("--loads", "--json")}"
+    expect run_command("{args} --steps") == run_command(args)
+  })
+}
+
+test "--steps replaces the line about rebuilding, and --loads is still of the plan as given"
+    with scenarios {
+  with_tool(() => {
+    plain = run_command("--rules rules buried --loads").stdout
+    expect run_command("--rules rules buried --loads --steps") == CommandResult {
+      exit_code: 1,
+      stdout: plain.replace(
+        "No single move was found that fixes this. Rebuild around the cartons named above.",
+        """
+          Steps:
+          1. Take off bleach.
+          2. Take off rice.
+          3. Take off beans.
+          4. Put beans onto the deck, flush with the left edge and flush with the front edge of the pallet.
+          5. Put rice back where it was.
+          Then it passes: 2 cartons, 17 kg.
+          Left for another pallet: bleach (14 kg).
+          """,
+      ),
+    }
+  })
+}
+
+test "with --json the report gains the restack, whose plan can be read back" with scenarios {
+  with_tool(() => {
+    run = run_command("--rules rules buried --json --steps")
+    report = json.parse(run.stdout)
+    expect run.exit_code == 1
+    expect report.root().entries().map(member => "{member.name}")
+      == ["verdict", "faults", "restack", "pallet_load_g", "cartons"]
+
+    restack = report.at("restack")
+    expect restack.entries().map(member => "{member.name}")
+      == ["take_off", "put_back", "left_off", "plan"]
+    expect restack.at("take_off").decode<List<Text>>() == ["bleach", "rice", "beans"]
+    expect restack.at("left_off").decode<List<Text>>() == ["bleach"]
+    expect json.encode(restack.at("put_back").item(1).tree())
+      == `{"move":{"carton":"rice","x_mm":20,"y_mm":0,"z_mm":200,"is_turned":false},`
+        + `"from_under":[],"onto":["beans"],"under":[]}`
+    expect run_command("--rules rules -", input: restack.at("plan").json())
+      == CommandResult { stdout: "PASS: 2 cartons, 17 kg\n" }
   })
 }
 

@@ -1,0 +1,179 @@
+// The cases from the ticket for a restack's steps.
+import ./plan { KeepApart, NeverAbove, Plan, Rules }
+import ./samples { carton, plan_of, snug_rules }
+import ../stack_check { check }
+import ../wording { instructions }
+
+fn told(plan: Plan, rules: Rules) -> Text {
+  instructions(check(plan, rules, with_steps: true)).join("\n")
+}
+
+test "a buried carton is pushed in, and the one on it goes back where it was" {
+  rules = Rules { ..snug_rules(75), max_off_center_mm: 150 }
+  cartons = [
+    carton("beans", -30, 0, 0, 400, 300, 200, weight: 12000, max_load: 90000),
+    carton("rice", 20, 0, 200, 300, 300, 150, weight: 5000, max_load: 40000),
+  ]
+
+  expect told(plan_of(cartons, 400, 300), rules) == """
+    RESTACK: 2 cartons, 17 kg
+    - beans overhangs the left edge by 30 mm, limit 0 mm.
+    Steps:
+    1. Take off rice.
+    2. Take off beans.
+    3. Put beans onto the deck, flush with the left edge and flush with the front edge of the pallet.
+    4. Put rice back where it was.
+    Then it passes: 2 cartons, 17 kg.
+    """
+}
+
+test "two cartons trade places, and one is turned" {
+  rules = Rules { ..snug_rules(75), max_off_center_mm: 150 }
+  cartons = [
+    carton("cereal", 0, 0, 0, 400, 300, 300, weight: 2500, max_load: 6000),
+    carton("cans", 50, -50, 300, 300, 400, 150, weight: 12000, max_load: 90000),
+  ]
+
+  expect told(plan_of(cartons, 400, 300), rules) == """
+    RESTACK: 2 cartons, 14.5 kg
+    - cereal is crushed under cans: it carries 12 kg, limit 6 kg.
+    - cans overhangs the front edge by 50 mm, limit 0 mm.
+    Steps:
+    1. Take off cans.
+    2. Take off cereal.
+    3. Put cans onto the deck, turned a quarter turn, flush with the left edge and flush with the front edge of the pallet.
+    4. Put cereal onto cans, flush with the left edge and flush with the front edge of the pallet.
+    Then it passes: 2 cartons, 14.5 kg.
+    """
+}
+
+test "cartons go back lowest first, and not in the order that they came off" {
+  rules = Rules {
+    ..snug_rules(100),
+    max_off_center_mm: 150,
+    max_height_mm: 700,
+    never_above: [NeverAbove { goods: "cleaning", over: "food" }],
+  }
+
+  cartons = [
+    carton("soap", 0, 0, 0, 400, 300, 300, weight: 6000, max_load: 60000, goods: "cleaning"),
+    carton("pasta", 400, 0, 0, 400, 300, 200, weight: 12000, max_load: 45000),
+    carton("bleach", 400, 0, 200, 400, 300, 300, weight: 14000, max_load: 80000, goods: "cleaning"),
+    carton("towels", 400, 0, 500, 400, 300, 200, weight: 2000, max_load: 4000, goods: "paper"),
+  ]
+
+  expect told(plan_of(cartons, 800, 300), rules) == """
+    RESTACK: 4 cartons, 34 kg
+    - bleach (cleaning) must not be above pasta (food).
+    Steps:
+    1. Take off towels.
+    2. Take off bleach.
+    3. Put towels onto pasta, 400 mm in from the left edge and flush with the front edge of the pallet.
+    4. Put bleach onto soap, flush with the left edge and flush with the front edge of the pallet.
+    Then it passes: 4 cartons, 34 kg.
+    """
+}
+
+test "a carton that can't stay with the others is left for another pallet" {
+  rules = Rules {
+    ..snug_rules(100),
+    max_off_center_mm: 150,
+    keep_apart: [KeepApart { goods: "cleaning", from: "food", min_gap_mm: 100 }],
+  }
+
+  cartons = [
+    carton("bleach", 0, 0, 0, 400, 300, 300, weight: 14000, max_load: 80000, goods: "cleaning"),
+    carton("beans", 0, 0, 300, 400, 300, 200, weight: 12000, max_load: 90000),
+    carton("cereal", 0, 0, 500, 400, 300, 300, weight: 2500, max_load: 6000),
+  ]
+
+  expect told(plan_of(cartons, 400, 300), rules) == """
+    RESTACK: 3 cartons, 28.5 kg
+    - bleach (cleaning) must be at least 100 mm from beans (food).
+    Steps:
+    1. Take off cereal.
+    2. Take off beans.
+    3. Take off bleach.
+    4. Put beans onto the deck, flush with the left edge and flush with the front edge of the pallet.
+    5. Put cereal onto beans, flush with the left edge and flush with the front edge of the pallet.
+    Then it passes: 2 cartons, 14.5 kg.
+    Left for another pallet: bleach (14 kg).
+    """
+}
+
+test "cartons that are too high are only taken off" {
+  rules = Rules { ..snug_rules(100), max_off_center_mm: 150, max_height_mm: 1000 }
+  cartons = [
+    carton("water", 0, 0, 0, 400, 300, 400, weight: 13000, max_load: 70000),
+    carton("pasta", 0, 0, 400, 400, 300, 400, weight: 6000, max_load: 45000),
+    carton("chips", 0, 0, 800, 400, 300, 400, weight: 2000, max_load: 12000),
+    carton("towels", 0, 0, 1200, 400, 300, 400, weight: 1500, max_load: 4000, goods: "paper"),
+  ]
+
+  expect told(plan_of(cartons, 400, 300), rules) == """
+    RESTACK: 4 cartons, 22.5 kg
+    - chips reaches 1200 mm high, limit 1000 mm.
+    - towels reaches 1600 mm high, limit 1000 mm.
+    Steps:
+    1. Take off towels.
+    2. Take off chips.
+    Then it passes: 2 cartons, 19 kg.
+    Left for another pallet: towels and chips (3.5 kg).
+    """
+}
+
+test "the usual order gives way where it would tip the tray" {
+  rules = Rules { ..snug_rules(60), max_off_center_mm: 150 }
+  cartons = [
+    carton("soup", -20, 0, 0, 400, 300, 200, weight: 5000, max_load: 90000),
+    carton("tray", 0, 0, 200, 600, 300, 50, weight: 1000, max_load: 30000),
+    carton("beans", 0, 0, 250, 200, 300, 150, weight: 10000, max_load: 0),
+    carton("peas", 400, 0, 250, 200, 300, 150, weight: 8000, max_load: 0),
+  ]
+
+  expect told(plan_of(cartons, 600, 300), rules) == """
+    RESTACK: 4 cartons, 24 kg
+    - soup overhangs the left edge by 20 mm, limit 0 mm.
+    Steps:
+    1. Take off peas.
+    2. Take off beans.
+    3. Take off tray.
+    4. Take off soup.
+    5. Put soup onto the deck, flush with the left edge and flush with the front edge of the pallet.
+    6. Put tray back where it was.
+    7. Put beans back where it was.
+    8. Put peas back where it was.
+    Then it passes: 4 cartons, 24 kg.
+    """
+}
+
+test "there are no steps if either carton's coming off would tip the tray" {
+  rules = Rules { ..snug_rules(25), max_off_center_mm: 150 }
+  cartons = [
+    carton("cereal", 300, 0, 0, 200, 300, 300, weight: 2500, max_load: 6000),
+    carton("tray", 0, 0, 300, 800, 300, 50, weight: 1000, max_load: 30000),
+    carton("beans", 0, 0, 350, 200, 300, 150, weight: 10000, max_load: 90000),
+    carton("peas", 600, 0, 350, 200, 300, 150, weight: 10000, max_load: 90000),
+  ]
+
+  expect told(plan_of(cartons, 800, 300), rules) == """
+    RESTACK: 4 cartons, 23.5 kg
+    - cereal is crushed under tray: it carries 21 kg, limit 6 kg.
+    No safe steps were found. Rebuild around the cartons named above.
+    """
+}
+
+test "a single move is still given as one" {
+  rules = Rules { ..snug_rules(100), max_off_center_mm: 200 }
+  cartons = [
+    carton("beans", 0, 0, 0, 400, 300, 200, weight: 12000, max_load: 90000),
+    carton("cereal", 400, 0, 0, 400, 300, 300, weight: 2500, max_load: 6000),
+    carton("tomatoes", 400, 0, 300, 400, 300, 150, weight: 9600, max_load: 80000),
+  ]
+
+  expect told(plan_of(cartons, 800, 300), rules) == """
+    RESTACK: 3 cartons, 24.1 kg
+    - cereal is crushed under tomatoes: it carries 9.6 kg, limit 6 kg.
+    Fix: move tomatoes onto beans, flush with the left edge and flush with the front edge of the pallet.
+    """
+}
