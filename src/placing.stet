@@ -38,7 +38,7 @@ pub fn put_in_first(
 }
 
 // The carton's place has to be free.
-fn put(placed: Carton, site: Judgment, edit job: Job) -> Judgment? {
+pub fn put(placed: Carton, site: Judgment, edit job: Job) -> Judgment? {
   cartons = site.stack.cartons
   if not cartons.all(other => may_be_neighbors(placed, other, job.rules)) { return none }
   if tips_unloaded(placed, site.stack) { return none }

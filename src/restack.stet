@@ -1,5 +1,6 @@
 // Looks for the steps of a restack, by rebuilding the pallet many times and keeping the best.
 import random
+import ./finishing { finished_off }
 import ./job { Job }
 import ./plan { Plan, Rules }
 import ./rework { reworked }
@@ -12,7 +13,7 @@ pub fn find_restack(plan: Plan, rules: Rules) -> Steps? {
   claim if result is some(steps) { is_restack(steps, plan, rules) }
 
   var job = Job(plan, rules)
-  route = try search(edit job)
+  route = finished_off(try search(edit job), edit job)
   if not is_restack(route.steps, plan, rules) { panic("the search proposed unsafe steps") }
   route.steps
 }

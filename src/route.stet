@@ -1,5 +1,6 @@
 // Works out the steps from the plan as given to a finished pallet, and what they cost.
 import ./job { Job, piled_on }
+import ./moves { Move }
 import ./order { in_safe_order }
 import ./plan { Carton }
 import ./stack { Stack }
@@ -37,6 +38,13 @@ pub fn find_route(finished: Stack, edit job: Job) -> Route? {
 
     return route_by(steps, finished, edit job)
   }
+}
+
+// Adds a last step, which puts down a carton with nothing above it, and leaves a pallet that
+// passes.
+pub fn Route.extended(self, move: Move, finished: Stack, edit job: Job) -> Route {
+  steps = Steps { ..@steps, put_back: @steps.put_back + [move] }
+  route_by(made_safe(steps, edit job) else panic("the last step is safe"), finished, edit job)
 }
 
 // Leaves out each carton that the steps take off and put back for nothing.

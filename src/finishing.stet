@@ -1,0 +1,107 @@
+// The search only tries a few places for each carton. This goes over its best route, and tries
+// every place that a single move would, for each carton that's left off or is in a new place.
+import ./forecast { Forecast }
+import ./job { Job }
+import ./judging { Judgment }
+import ./placing { put, put_home, put_in_first }
+import ./plan { Carton }
+import ./route { Route, find_route, least_cost }
+import ./search { rank }
+import ./spots { Spot, Touch, find_heights, find_open_spots, find_spots, finest_grid_mm }
+import ./stack { Stack }
+
+// Each change lowers the cost, so this ends.
+pub fn finished_off(take found: Route, edit job: Job) -> Route {
+  var route = found
+  loop {
+    cost = route.cost
+    for carton in job.missing_from(route.finished.cartons) {
+      if with_added(carton, route, edit job) is some(fuller) { route = fuller }
+    }
+
+    for carton in route.finished.cartons.filter(each => not job.is_home(each)) {
+      if with_better_place(carton.id, route, edit job) is some(better) { route = better }
+    }
+
+    if route.cost == cost { return route }
+  }
+}
+
+fn with_added(carton: Carton, route: Route, edit job: Job) -> Route? {
+  site = job.judge(route.finished.cartons)
+  after = try put_on_top(carton, site, edit job)
+  placed = after.stack.cartons.first_where(each => each.id == carton.id) else panic("it was put on")
+  route.extended(job.move_to(placed), after.stack, edit job)
+}
+
+// `site` passes, and so does the result.
+fn put_on_top(carton: Carton, site: Judgment, edit job: Job) -> Judgment? {
+  is_covered = site.stack.cartons.any(other => other.block().is_above(carton.block()))
+  if not is_covered
+      and put_home(carton, site, edit job) is some(after)
+      and after.faults.is_empty() {
+    return after
+  }
+
+  forecast = Forecast(carton, site)
+  var spots = find_heights(carton, site.stack, job.rules)
+    .flat_map(z_mm => find_open_spots(carton, site.stack, job.rules, z_mm, finest_grid_mm))
+  spots.retain(spot => forecast.could_work(spot))
+  spots.sort_by(spot => rank(spot, carton))
+  put_in_first(spots, carton, forecast, site, edit job)
+}
+
+// Every other carton ends where it did.
+fn with_better_place(id: Str, route: Route, edit job: Job) -> Route? {
+  carton = copy job.home(id)
+  rest = job.judge(route.finished.cartons.filter(other => other.id != id))
+  if put_home(carton, rest, edit job) is some(after)
+      and cheaper_route(after, route, edit job) is some(better) {
+    return better
+  }
+
+  forecast = Forecast(carton, rest, may_weigh_down: true)
+  var spots = find_spots(carton, rest.stack, job.rules, forecast.needs_prop())
+  rank_now = rank(spot_of(id, route.finished, job), carton)
+  spots.retain(spot => rank(spot, carton) < rank_now and forecast.could_work(spot))
+  spots.sort_by(spot => rank(spot, carton))
+  for spot in spots {
+    placed = spot.move.place(carton)
+    if not forecast.seesaws.all(seesaw => seesaw.could_level(spot, placed, rest)) { continue }
+    after = put(placed, rest, edit job) else continue
+    if cheaper_route(after, route, edit job) is some(better) { return better }
+  }
+
+  none
+}
+
+// It has just what it takes to rank it.
+fn spot_of(id: Str, stack: Stack, job: Job) -> Spot {
+  at = stack.cartons.find_where(each => each.id == id) else panic("the carton is on the pallet")
+  Spot {
+    move: job.move_to(stack.cartons[at]),
+    held_mm2: stack.patches(at).sum(patch => patch.area()),
+    floors: stack.footings[at].contacts.map(each => Touch { at: each.below, patch: each.patch }),
+    roofs: [],
+  }
+}
+
+fn cheaper_route(after: Judgment, than: Route, edit job: Job) -> Route? {
+  if not after.faults.is_empty() or least_cost(after.stack, job) >= than.cost { return none }
+  if not are_set_down(after.stack, job) { return none }
+  route = try find_route(after.stack, edit job)
+  if route.cost < than.cost { route } else { none }
+}
+
+// A carton in a new place touches something, and doesn't just come within the contact gap of it.
+fn are_set_down(stack: Stack, job: Job) -> Bool {
+  for at, carton in stack.cartons {
+    if carton.z_mm == 0 or job.is_home(carton) { continue }
+    contacts = stack.footings[at].contacts
+    if not contacts.any(contact => stack.cartons[contact.below].block().z.to == carton.z_mm) {
+      return false
+    }
+  }
+
+  true
+}
