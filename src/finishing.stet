@@ -10,9 +10,13 @@ import ./search { rank }
 import ./spots { Spot, Touch, find_heights, find_open_spots, find_spots, finest_grid_mm }
 import ./stack { Stack }
 
+// The work that may go on better places. Every carton that's left off is tried whatever it takes.
+const placing_work = 1_000_000
+
 // Each change lowers the cost, so this ends.
 pub fn finished_off(take found: Route, edit job: Job) -> Route {
   var route = found
+  stops_at = job.work + placing_work
   loop {
     cost = route.cost
     for carton in job.missing_from(route.finished.cartons) {
@@ -20,7 +24,8 @@ pub fn finished_off(take found: Route, edit job: Job) -> Route {
     }
 
     for carton in route.finished.cartons.filter(each => not job.is_home(each)) {
-      if with_better_place(carton.id, route, edit job) is some(better) { route = better }
+      if job.work > stops_at { break }
+      if with_better_place(carton.id, route, stops_at, edit job) is some(better) { route = better }
     }
 
     if route.cost == cost { return route }
@@ -52,7 +57,7 @@ fn put_on_top(carton: Carton, site: Judgment, edit job: Job) -> Judgment? {
 }
 
 // Every other carton ends where it did.
-fn with_better_place(id: Str, route: Route, edit job: Job) -> Route? {
+fn with_better_place(id: Str, route: Route, stops_at: Int, edit job: Job) -> Route? {
   carton = copy job.home(id)
   rest = job.judge(route.finished.cartons.filter(other => other.id != id))
   if put_home(carton, rest, edit job) is some(after)
@@ -66,6 +71,7 @@ fn with_better_place(id: Str, route: Route, edit job: Job) -> Route? {
   spots.retain(spot => rank(spot, carton) < rank_now and forecast.could_work(spot))
   spots.sort_by(spot => rank(spot, carton))
   for spot in spots {
+    if job.work > stops_at { break }
     placed = spot.move.place(carton)
     if not forecast.seesaws.all(seesaw => seesaw.could_level(spot, placed, rest)) { continue }
     after = put(placed, rest, edit job) else continue

@@ -5,8 +5,9 @@ import ./job { Job, piled_on }
 import ./plan { Carton }
 import ./steps { Steps, newly_in_danger }
 
-// This is enough to try every order of eight cartons that balance each other.
-const max_dead_ends = 256
+// The work that's spent on other orders after the first dead end. It's enough to try every order of
+// eight cartons that balance each other.
+const backtracking_work = 20_000
 
 // No safe order was found. `blamed` are the cartons piled on those that a step would endanger.
 pub data Stuck { blamed: Set<Text> }
@@ -33,6 +34,7 @@ type Queue {
   staying: List<Carton>,
   is_done: List<Bool>,
   dead_ends: Map<List<Bool>, Stuck>,
+  gives_up_at: Int = 0,
 }
 
 // Returns positions in `cartons`.
@@ -64,7 +66,7 @@ fn Queue.finish(edit self, faults: [Fault], edit job: Job) -> List<Size> fails S
       @is_done[at] = false
 
       // If this carton had no part in it, the same would happen whichever one went next.
-      if not stuck.blamed.has(@cartons[at].id) or @dead_ends.size >= max_dead_ends { fail stuck }
+      if not stuck.blamed.has(@cartons[at].id) or job.work > @gives_up_at { fail stuck }
       blamed.add_all(stuck.blamed)
       continue
     }
@@ -73,6 +75,7 @@ fn Queue.finish(edit self, faults: [Fault], edit job: Job) -> List<Size> fails S
     return rest
   }
 
+  if @dead_ends.is_empty() { @gives_up_at = job.work + backtracking_work }
   @dead_ends[@is_done] = Stuck { blamed }
   fail Stuck { blamed }
 }

@@ -30,8 +30,9 @@ pub data Route { finished: Stack, steps: Steps, cost: Cost }
 pub fn find_route(finished: Stack, edit job: Job) -> Route? {
   var extras = Set<Text>()
   loop {
-    steps = in_safe_order(steps_to(finished, extras, job), edit job) catch stuck {
-      if extras.has_all(stuck.blamed) { return none }
+    unordered = steps_to(finished, extras, job)
+    steps = in_safe_order(unordered, edit job) catch stuck {
+      if stuck.blamed.all(id => unordered.take_off.has(id)) { return none }
       extras.add_all(stuck.blamed)
       continue
     }
