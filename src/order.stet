@@ -5,9 +5,8 @@ import ./job { Job, piled_on }
 import ./plan { Carton }
 import ./steps { Steps, newly_in_danger }
 
-// The work that's spent on other orders after the first dead end. It's enough to try every order of
-// eight cartons that balance each other.
-const backtracking_work = 20_000
+// The work that may go on other orders after the first dead end.
+const backtracking_work = 100_000
 
 // No safe order was found. `blamed` are the cartons piled on those that a step would endanger.
 pub data Stuck { blamed: Set<Text> }
@@ -33,42 +32,40 @@ type Queue {
   cartons: List<Carton>,
   staying: List<Carton>,
   is_done: List<Bool>,
-  dead_ends: Map<List<Bool>, Stuck>,
+  dead_ends: List<DeadEnd> = [],
   gives_up_at: Int = 0,
 }
 
+// A carton's danger depends only on those that are piled on it. So there's no way on from any point
+// at which the same ones of the blamed cartons are done.
+data DeadEnd { stuck: Stuck, was_done: List<(Size, Bool)> }
+
 // Returns positions in `cartons`.
 fn safe_order(phase: Phase, cartons: [Carton], staying: [Carton], edit job: Job) -> List<Size> {
-  is_done = List.filled(cartons.size, false)
-  var queue = Queue { phase, cartons, staying, is_done, dead_ends: Map() }
+  var queue = Queue { phase, cartons, staying, is_done: List.filled(cartons.size, false) }
   faults = job.judge(queue.on_pallet()).faults
   queue.finish(faults, edit job).reversed()
 }
 
 // Returns the steps that are left, from the last to the first. `faults` are the pallet's now.
+// allow(may-not-terminate): each level of the recursion marks one more step as done.
 fn Queue.finish(edit self, faults: [Fault], edit job: Job) -> List<Size> fails Stuck {
   if not @is_done.has(false) { return [] }
-  if @dead_ends.get(@is_done) is some(stuck) { fail stuck }
 
-  var blamed = Set<Text>()
+  var blamed = Set<Text>(), tried = List<Size>()
   for at in 0..@cartons.size {
-    if @is_done[at] or @has_to_wait(at) { continue }
+    if @is_done[at] or @has_to_wait(at, _ => true) { continue }
 
     @is_done[at] = true
-    after = job.judge(@on_pallet()).faults
-    if newly_in_danger(faults, after) is some(id) {
-      @is_done[at] = false
-      blamed.extend(@ids_piled_on(id))
-      continue
-    }
-
-    var rest = @finish(after, edit job) catch stuck {
+    var rest = @finish_after(faults, edit job) catch stuck {
       @is_done[at] = false
 
       // If this carton had no part in it, the same would happen whichever one went next.
-      if not stuck.blamed.has(@cartons[at].id) or job.work > @gives_up_at { fail stuck }
+      if not stuck.blamed.has(@cartons[at].id) { fail stuck }
+      if not @dead_ends.is_empty() and job.work > @gives_up_at { fail stuck }
       blamed.add_all(stuck.blamed)
-      continue
+      tried.push(at)
+      if @could_get_on(blamed, tried) { continue } else { break }
     }
 
     rest.push(at)
@@ -76,12 +73,35 @@ fn Queue.finish(edit self, faults: [Fault], edit job: Job) -> List<Size> fails S
   }
 
   if @dead_ends.is_empty() { @gives_up_at = job.work + backtracking_work }
-  @dead_ends[@is_done] = Stuck { blamed }
+  was_done = @positions_of(blamed).map(at => (at, @is_done[at]))
+  @dead_ends.push(DeadEnd { stuck: Stuck { blamed }, was_done })
   fail Stuck { blamed }
 }
 
-// Whether the picker would have to reach under a carton, for this step or for a later one.
-fn Queue.has_to_wait(self, at: Size) -> Bool {
+// The same, once a step is marked as done that may not be safe. `faults` are from before it.
+fn Queue.finish_after(edit self, faults: [Fault], edit job: Job) -> List<Size> fails Stuck {
+  for end in @dead_ends {
+    if end.was_done.all(((at, was)) => @is_done[at] == was) { fail end.stuck }
+  }
+
+  after = job.judge(@on_pallet()).faults
+  if newly_in_danger(faults, after) is some(id) { fail Stuck { blamed: Set.of(@ids_piled_on(id)) } }
+  @finish(after, edit job)
+}
+
+// Whether any of the blamed cartons that hasn't been tried could be the next of them to go.
+fn Queue.could_get_on(self, blamed: Set<Text>, tried: [Size]) -> Bool {
+  @positions_of(blamed).any(at => {
+    not @is_done[at] and not tried.has(at) and not @has_to_wait(at, other => blamed.has(other.id))
+  })
+}
+
+fn Queue.positions_of(self, ids: Set<Text>) -> List<Size> {
+  ids.filter_map(id => @cartons.find_where(carton => carton.id == id))
+}
+
+// Whether a carton that `counts` has to go first, so that the picker never reaches under another.
+fn Queue.has_to_wait(self, at: Size, counts: fn(Carton) -> Bool) -> Bool {
   block = @cartons[at].block()
   for k, other in @cartons {
     is_in_the_way = match @phase {
@@ -89,7 +109,7 @@ fn Queue.has_to_wait(self, at: Size) -> Bool {
       :putting_back => block.is_above(other.block())
     }
 
-    if is_in_the_way and not @is_done[k] { return true }
+    if is_in_the_way and not @is_done[k] and counts(other) { return true }
   }
 
   false

@@ -84,3 +84,18 @@ test "the order is the first safe one of all" (seed: u64) {
     expect in_safe_order(steps, edit job) fails Stuck { .. }
   }
 }
+
+test "an order is found among many cartons, though the first several are dead ends" {
+  // The four in the middle come first in the usual order, but all are needed until the ends are
+  // off.
+  middle =
+    List.filled_by(4, at => carton("middle{at}", 300 + 50 * at, 0, 300, width: 50, weight: 2350))
+  pad = carton("pad", 300, 0, 250, width: 200, height: 50, weight: 1)
+  others = List.filled_by(90, at => {
+    carton("other{at}", 40 * (at % 30), 600, 130 * (at / 30), width: 40, depth: 100, height: 130)
+  })
+
+  plan = plan_of(seesaw([("left", 0, 0, 5000), ("right", 600, 0, 5000)]) + [pad] + middle + others)
+  expect order_for(plan).0.filter(id => not id.starts_with("other")).first_items(3)
+    == ["left", "right", "middle0"]
+}
