@@ -119,6 +119,7 @@ fn Level.add_spots(
     (xs, ys) = @balanced_positions(placed, rest, pallet, rules)
     for x_mm in xs {
       x = Span { from: x_mm, to: x_mm + placed.width_mm }
+      if @z_mm > 0 and not @could_hold(x, placed.depth_mm, rules) { continue }
       row = @across(x)
       for y_mm in ys {
         base = Rect { x, y: Span { from: y_mm, to: y_mm + placed.depth_mm } }
@@ -184,6 +185,15 @@ fn Level.positions(
   tries.sort()
   tries.dedup()
   tries.filter_map(position => Offset.of(position))
+}
+
+// A quick test of whether there's enough floor in one row, for a base that's this deep.
+fn Level.could_hold(self, x: Span, depth_mm: Int, rules: Rules) -> Bool {
+  most_mm2 = @floors.sum(floor => {
+    max(x.shared_with(floor.block.x).length(), 0) * min(depth_mm, floor.block.y.length())
+  })
+
+  is_held_enough(most_mm2, x.length() * depth_mm, rules)
 }
 
 fn Level.across(self, x: Span) -> Level {
