@@ -43,8 +43,13 @@ pub fn full_pallet(
     never_above: [NeverAbove { goods: "cleaning", over: "food" }],
   }
 
-  samples = Product.all.map(product => sample(product, sizes, edit rng))
-  var plan = Plan { pallet: Pallet { width_mm: 1200, depth_mm: 1000 }, cartons: [] }
+  // These keep most pallets between one and two meters tall.
+  pallet = Pallet { width_mm: 1200, depth_mm: if count < 40 { 600 } else { 1000 } }
+  is_small = count > 60 and sizes is not :same
+  samples = Product.all
+    .map(product => sample(product, sizes, edit rng))
+    .map(each => if is_small { shrunk(each) } else { each })
+  var plan = Plan { pallet, cartons: [] }
   while plan.cartons.size < count {
     // Two are drawn, and the stronger is likelier while the pallet is low.
     pair = rng.sample(samples, 2).sorted_by(each => each.max_load_g)
@@ -81,6 +86,16 @@ fn sample(product: Product, sizes: Sizes, edit rng: Rng) -> Carton {
     height_mm,
     weight_g: product.weight_g,
     max_load_g: product.max_load_g,
+  }
+}
+
+fn shrunk(carton: Carton) -> Carton {
+  Carton {
+    ..carton,
+    width_mm: carton.width_mm * 3 / 4,
+    depth_mm: carton.depth_mm * 3 / 4,
+    weight_g: carton.weight_g / 2,
+    max_load_g: carton.max_load_g / 2,
   }
 }
 
