@@ -53,7 +53,7 @@ fn put_on_top(carton: Carton, site: Judgment, edit job: Job) -> Judgment? {
     .flat_map(z_mm => find_open_spots(carton, site.stack, job.rules, z_mm, finest_grid_mm))
   spots.retain(spot => forecast.could_work(spot))
   spots.sort_by(spot => rank(spot, carton))
-  put_in_first(spots, carton, forecast, site, edit job)
+  put_in_first(spots, carton, site, edit job)
 }
 
 // Every other carton ends where it did.

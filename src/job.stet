@@ -10,6 +10,7 @@ pub type Job {
   pub readonly rules: Rules,
   homes: Map<Text, Carton>,
   // The search stops by this and not by the clock, so that every machine gives the same answer.
+  // Judging one carton counts as 1.
   pub work: Int,
 }
 

@@ -1,6 +1,5 @@
 // Adds one carton to a pallet that's being rebuilt, where it breaks no rule. The load may still be
 // off center, and a carton that was already tipping may go on doing so.
-import ./forecast { Forecast }
 import ./job { Job }
 import ./judging { Judgment, is_held_enough }
 import ./plan { Carton }
@@ -11,6 +10,7 @@ import ./tipping { tips_unloaded }
 
 pub fn put_home(carton: Carton, site: Judgment, edit job: Job) -> Judgment? {
   stack = site.stack
+  job.work += 1 + stack.cartons.size / 32
   block = carton.block()
   if stack.cartons.any(other => other.block().overlaps(block)) { return none }
 
@@ -21,16 +21,8 @@ pub fn put_home(carton: Carton, site: Judgment, edit job: Job) -> Judgment? {
   put(carton, site, edit job)
 }
 
-// Tries the spots in their order. `forecast` is for this carton and this site.
-pub fn put_in_first(
-  spots: [Spot],
-  carton: Carton,
-  forecast: Forecast,
-  site: Judgment,
-  edit job: Job,
-) -> Judgment? {
+pub fn put_in_first(spots: [Spot], carton: Carton, site: Judgment, edit job: Job) -> Judgment? {
   for spot in spots {
-    if not forecast.could_work(spot) { continue }
     if put(spot.move.place(carton), site, edit job) is some(after) { return after }
   }
 
@@ -40,10 +32,11 @@ pub fn put_in_first(
 // The carton's place has to be free.
 pub fn put(placed: Carton, site: Judgment, edit job: Job) -> Judgment? {
   cartons = site.stack.cartons
+  job.work += 1 + cartons.size / 32
   if not cartons.all(other => may_be_neighbors(placed, other, job.rules)) { return none }
   if tips_unloaded(placed, site.stack) { return none }
 
-  after = job.judge(cartons + [placed])
+  after = job.judge(copy cartons + [placed])
   is_sound = after.faults.all(fault => {
     fault is :off_center(_) or fault is :tipping(_) and site.faults.has(fault)
   })

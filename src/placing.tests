@@ -36,6 +36,6 @@ test "a carton is put in the first spot that harms nothing" {
   var job = job_for(others + [cans])
   site = job.judge(others)
   spots = find_spots(cans, site.stack, job.rules, false)
-  after = put_in_first(spots, cans, Forecast(cans, site), site, edit job)
+  after = put_in_first(spots, cans, site, edit job)
   expect after?.stack.cartons == others[..] + [carton("cans", 300, 0, 200)]
 }

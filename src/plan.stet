@@ -5,7 +5,7 @@ import ./geometry { Block, Rect, Span }
 import ./laws { can_be_judged, can_exist, is_in_same_space, lists_all_goods }
 
 // These limits, 100 meters and 1,000 tonnes, are only there to keep the arithmetic exact.
-const max_mm = 100_000
+internal const max_mm = 100_000
 const max_grams = 1_000_000_000
 
 pub type Offset = Int where -max_mm <= it <= max_mm
