@@ -1,36 +1,91 @@
-// Looks for the steps of a restack, by rebuilding the pallet many times and keeping the best.
-import random
+// Looks for the steps of a restack. It keeps a few rebuilt pallets, and reworks each again and
+// again, mostly for the better. As the work runs out, it drops those that are doing worst.
+import random { Rng }
 import ./finishing { finished_off }
 import ./job { Job }
+import ./judging { Judgment }
 import ./plan { Plan, Rules }
 import ./rework { reworked }
 import ./route { Cost, Route, find_route, least_cost }
 import ./steps { Steps, is_restack }
 
-const rounds = 100
+// The search stops at whichever comes first. This much work takes about two seconds.
+const max_work = 7_000_000
+const rounds_per_carton = 200
+
+const draft_count = 8
+
+// A pallet that passes, though there may be no safe steps to it.
+data Draft { site: Judgment, cost: Cost }
+
+type Search {
+  given: Judgment,
+  drafts: List<Draft?>,
+  best: Route? = none,
+  // The seed is fixed, so that a plan always gets the same steps.
+  rng: Rng = random.new(0),
+}
 
 pub fn find_restack(plan: Plan, rules: Rules) -> Steps? {
   claim if result is some(steps) { is_restack(steps, plan, rules) }
 
   var job = Job(plan, rules)
-  route = finished_off(try search(edit job), edit job)
+  route = finished_off(try best_route(edit job), edit job)
   if not is_restack(route.steps, plan, rules) { panic("the search proposed unsafe steps") }
   route.steps
 }
 
-fn search(edit job: Job) -> Route? {
-  // The seed is fixed, so that a plan always gets the same steps.
-  var rng = random.new(0), best: Route? = none
-  given = job.judge(job.plan.cartons)
-  for _ in 0..rounds {
-    finished = reworked(given, edit job, edit rng).stack
-    if not beats(least_cost(finished, job), best) { continue }
-    if find_route(finished, edit job) is some(route) and beats(route.cost, best) { best = route }
+fn best_route(edit job: Job) -> Route? {
+  var search = Search { given: job.judge(job.plan.cartons), drafts: List.filled(draft_count, none) }
+  rounds = rounds_per_carton * job.plan.cartons.size
+  for round in 0..rounds {
+    progress = max(F64(job.work) / F64(max_work), F64(round) / F64(rounds))
+    if progress >= 1.0 { break }
+
+    // Half of the drafts are dropped after each quarter of the search.
+    if search.drafts.size > draft_count >> (4.0 * progress).to_int_clamped(0, 3) {
+      search.drafts.sort_by(draft => draft.map(each => badness(each.cost)) else F64.infinity())
+      search.drafts.truncate(search.drafts.size / 2)
+    }
+
+    search.rework_draft(round % search.drafts.size, progress, edit job)
   }
 
-  best
+  search.best
 }
 
-fn beats(cost: Cost, best: Route?) -> Bool {
-  if best is some(other) { cost < other.cost } else { true }
+fn Search.rework_draft(edit self, at: Size, progress: F64, edit job: Job) {
+  starts_over = progress < 0.1 or @rng.chance(0.02)
+  site = if @drafts[at] is some(draft) and not starts_over {
+    reworked(draft.site, edit job, edit @rng)
+  } else {
+    reworked(@given, edit job, edit @rng)
+  }
+
+  var cost = least_cost(site.stack, job)
+  if @is_best(cost) {
+    // Steps take far longer to work out than a round does, so the other drafts go unchecked.
+    route = find_route(site.stack, edit job) else {
+      @drafts[at] =
+        @best.map(best => Draft { site: job.judge(best.finished.cartons), cost: best.cost })
+      return
+    }
+
+    cost = route.cost
+    if @is_best(cost) { @best = route }
+  }
+
+  // A draft may get a little worse, above all early on, since that can lead somewhere better.
+  allowance = -2.0 * (1.0 - progress) * (1.0 - @rng.float()).ln()
+  if @drafts[at] is some(draft) and badness(cost) > badness(draft.cost) + allowance { return }
+  @drafts[at] = Draft { site, cost }
+}
+
+fn Search.is_best(self, cost: Cost) -> Bool {
+  if @best is some(route) { cost < route.cost } else { true }
+}
+
+// Unlike a cost, this lets a draft trade one count against another on its way.
+fn badness(cost: Cost) -> F64 {
+  10.0 * F64(cost.left_off) + F64(cost.taken_off) + 0.3 * F64(cost.moved)
 }
