@@ -59,7 +59,7 @@ fn random_plan(edit rng: random.Rng, rules: Rules) -> Plan {
   plan_of(cartons, 5 * cell, 4 * cell)
 }
 
-fn top(c: Carton) -> Int { c.z_mm + c.height_mm }
+pub fn top(c: Carton) -> Int { c.z_mm + c.height_mm }
 
 fn cells(c: Carton) -> List<(Int, Int)> {
   var found = List<(Int, Int)>()
@@ -190,7 +190,7 @@ fn reported_placing_faults(report: Report) -> Set<Text> {
   found
 }
 
-fn random_case(seed: u64) -> (Plan, Rules) {
+pub fn random_case(seed: u64) -> (Plan, Rules) {
   var rng = random.new(seed)
   rules = random_rules(edit rng)
   (random_plan(edit rng, rules), rules)
@@ -227,7 +227,7 @@ test "the order of the cartons doesn't matter" (seed: u64) {
   expect check(shuffled, rules) == check(plan, rules)
 }
 
-fn named(id: Str, plan: Plan) -> Carton {
+pub fn named(id: Str, plan: Plan) -> Carton {
   plan.cartons.first_where(c => c.id == id) else panic("no such carton")
 }
 
@@ -304,7 +304,7 @@ test "a suggested move drops nothing on the way, and then the pallet passes" (se
 }
 
 // Returns each move that sets this carton down on the grid, whether or not there's room for it.
-fn grid_moves(c: Carton, plan: Plan) -> List<Move> {
+pub fn grid_moves(c: Carton, plan: Plan) -> List<Move> {
   others = plan.cartons.filter(other => other != c)
   var moves = List<Move>()
   for z_mm in Set.of([0] + others.map(other => top(other))) {
@@ -346,7 +346,7 @@ fn slides_out(c: Carton, others: [Carton]) -> Bool {
 }
 
 // Returns each carton that's crushed, unsupported or tipping, with which of those it is.
-fn dangers(plan: Plan, rules: Rules) -> List<(Text, Text)> {
+pub fn dangers(plan: Plan, rules: Rules) -> List<(Text, Text)> {
   judge(plan, rules).faults.filter_map(fault => match fault {
     :crushed(f) => (f.carton, "crushed")
     :unsupported(f) => (f.carton, "unsupported")

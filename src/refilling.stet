@@ -10,8 +10,8 @@ import ./plan { Carton, Rules, max_mm }
 import ./search { rank }
 import ./spots { Spot, find_heights, find_open_spots, finest_grid_mm }
 
-// Most good places line up with an edge, so most rounds need little of a grid.
-const coarse_grid_mm = 100
+// Most good places line up with an edge, so most rounds only take this many steps across the deck.
+const coarse_steps = 12
 
 // Which cartons get the first choice of places.
 type Priority = lowest | strongest | largest | anyone
@@ -36,10 +36,20 @@ pub data Style {
 
 // The odds here and in rework.stet were tuned with slow/measure.stet.
 pub fn Style.draw(job: Job, edit rng: Rng) -> Style {
-  corner = rng.choice(job.plan.pallet.deck().corners())
+  pallet = job.plan.pallet
+  corner = rng.choice(pallet.deck().corners())
+  coarse_grid_mm =
+    max(pallet.width_mm, pallet.depth_mm).ceil_div(coarse_steps).round_up(finest_grid_mm)
+
+  // Luck only has a chance with a few cartons.
+  is_aimless = rng.below(job.plan.cartons.size + 1) == 0 or rng.chance(0.05)
   Style {
-    priority: pick(Priority.all[..] + [:lowest, :strongest, :largest], edit rng),
-    aim: pick(Aim.all[..] + [:lowest, :lowest, :lowest, :lowest, :nearest], edit rng),
+    priority: if is_aimless {
+      :anyone
+    } else {
+      [Priority.lowest, :strongest, :largest][rng.below(3)]
+    },
+    aim: if is_aimless { :anywhere } else if rng.chance(0.7) { :lowest } else { :nearest },
     grid_mm: if rng.chance(0.02) { finest_grid_mm } else { coarse_grid_mm },
     is_homes_first: rng.chance(0.5),
     spares_homes: rng.chance(0.5),
@@ -48,8 +58,6 @@ pub fn Style.draw(job: Job, edit rng: Rng) -> Style {
     slack: rng.float(),
   }
 }
-
-fn pick<T: Copy>(choices: [T], edit rng: Rng) -> T { choices[rng.below(choices.size)] }
 
 // The culprits don't go straight back where they were, or the round would change nothing.
 pub fn refilled(

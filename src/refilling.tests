@@ -5,7 +5,7 @@ fn plain() -> Style {
   Style {
     priority: :lowest,
     aim: :lowest,
-    grid_mm: coarse_grid_mm,
+    grid_mm: 100,
     is_homes_first: false,
     spares_homes: false,
     is_wary_first: false,

@@ -11,6 +11,7 @@ import ./steps { Steps, is_restack }
 
 // The search stops at whichever comes first. This much work takes about two seconds.
 const max_work = 7_000_000
+const base_rounds = 1000
 const rounds_per_carton = 200
 
 const draft_count = 8
@@ -37,7 +38,7 @@ pub fn find_restack(plan: Plan, rules: Rules) -> Steps? {
 
 fn best_route(edit job: Job) -> Route? {
   var search = Search { given: job.judge(job.plan.cartons), drafts: List.filled(draft_count, none) }
-  rounds = rounds_per_carton * job.plan.cartons.size
+  rounds = base_rounds + rounds_per_carton * job.plan.cartons.size
   for round in 0..rounds {
     progress = max(F64(job.work) / F64(max_work), F64(round) / F64(rounds))
     if progress >= 1.0 { break }

@@ -1,0 +1,229 @@
+// Follows the steps of a restack as a picker would, on small random pallets. It's written from the
+// ticket, and calls the library only to judge a pallet and to list a single move's places.
+import random
+import ./judging { judge }
+import ./model { dangers, grid_moves, named, random_case, top }
+import ./plan { Carton, Plan, Rules }
+import ./spots { find_spots }
+import ./stack { Stack }
+import ../slow/pallets { full_pallet }
+import ../stack_check { Report, Restack, check }
+
+// A carton as it is in the plan as given, or as it's put down.
+type Step = take_off(Carton) | put_down(Carton)
+
+fn is_covered(c: Carton, plan: Plan) -> Bool {
+  plan.cartons.any(other => {
+    top(other) > c.z_mm
+      and other.id != c.id
+      and other.x_mm < c.x_mm + c.width_mm
+      and c.x_mm < other.x_mm + other.width_mm
+      and other.y_mm < c.y_mm + c.depth_mm
+      and c.y_mm < other.y_mm + other.depth_mm
+  })
+}
+
+// Returns none if the step can't be taken safely.
+fn after_step(step: Step, plan: Plan, rules: Rules) -> Plan? {
+  after = match step {
+    :take_off(c) if plan.cartons.has(c) and not is_covered(c, plan) => Plan {
+      ..plan,
+      cartons: plan.cartons.filter(other => other != c),
+    }
+    :put_down(c)
+      if plan.cartons.all(other => other.id != c.id) and not is_covered(c, plan) => Plan {
+        ..plan,
+        cartons: plan.cartons + [c],
+      }
+    else => return none
+  }
+
+  before = dangers(plan, rules)
+  if dangers(after, rules).all(danger => before.has(danger)) { after } else { none }
+}
+
+fn steps_of(restack: Restack, plan: Plan) -> List<Step> {
+  restack.take_off.map(id => Step.take_off(named(id, plan)))
+    + restack.put_back.map(fix => Step.put_down(fix.move.place(named(fix.move.carton, plan))))
+}
+
+fn usual_rank(step: Step) -> (Bool, Int, Int, Int) {
+  match step {
+    :take_off(c) => (false, -c.z_mm, c.x_mm, c.y_mm)
+    :put_down(c) => (true, c.z_mm, c.x_mm, c.y_mm)
+  }
+}
+
+// Tries every order with all the taking off first, from the usual one on.
+fn first_safe_order(steps: [Step], plan: Plan, rules: Rules) -> List<Step>? {
+  if steps.is_empty() { return [] }
+  for step in steps.sorted_by(each => usual_rank(each)) {
+    if step is :put_down(_) and steps.any(other => other is :take_off(_)) { break }
+
+    // This spares trying every order of the rest, only to find that one is out of reach.
+    if step is :put_down(c)
+        and steps.any(
+          other => other is :put_down(lower)
+            and lower.z_mm < c.z_mm
+            and is_covered(lower, Plan { ..plan, cartons: [c] })
+        ) {
+      continue
+    }
+
+    after = after_step(step, plan, rules) else continue
+    if first_safe_order(steps.filter(other => other != step), after, rules) is some(rest) {
+      return [step][..] + rest
+    }
+  }
+
+  none
+}
+
+fn passes(plan: Plan, rules: Rules) -> Bool { judge(plan, rules).faults.is_empty() }
+
+// Holds a restack to every rule in the ticket, except that it's the best.
+fn expect_sound(restack: Restack, plan: Plan, rules: Rules) {
+  steps = steps_of(restack, plan)
+  var pallet = copy plan
+  for step in steps {
+    pallet = after_step(step, pallet, rules) else panic("an unsafe step")
+  }
+
+  expect check(restack.plan, rules).verdict == :pass
+  expect restack.plan
+    == Plan { ..pallet, cartons: pallet.cartons.sorted_by(c => (c.z_mm, c.y_mm, c.x_mm)) }
+  expect restack.left_off == restack.take_off.filter(id => pallet.cartons.all(c => c.id != id))
+  expect first_safe_order(steps, plan, rules) == steps
+
+  for c in plan.cartons {
+    is_returned = restack.take_off.has(c.id) and pallet.cartons.has(c)
+    expect restack.returned.has(c.id) == is_returned
+    if is_returned {
+      others = steps.filter(step => step != :take_off(c) and step != :put_down(c))
+      is_in_the_way = others.any(
+        step => step is :take_off(lower) | :put_down(lower)
+          and is_covered(lower, Plan { ..plan, cartons: [c] })
+      )
+      expect is_in_the_way or first_safe_order(others, plan, rules) is none
+    }
+
+    if not restack.left_off.has(c.id) { continue }
+    spots = find_spots(c, Stack(pallet, rules.contact_gap_mm), rules, false)
+    for placed in spots.map(spot => spot.move.place(c)) + [c] {
+      expect not (after_step(:put_down(placed), pallet, rules) is some(fuller)
+        and passes(fuller, rules))
+    }
+  }
+
+  for fix in restack.put_back {
+    c = named(fix.move.carton, pallet)
+    floors = pallet.cartons.filter(other => {
+      0 <= c.z_mm - top(other) <= rules.contact_gap_mm
+        and is_covered(other, Plan { ..plan, cartons: [c] })
+    })
+
+    expect fix.onto.sorted() == floors.map(floor => "{floor.id}").sorted()
+    expect plan.cartons.has(c) or c.z_mm == 0 or floors.any(floor => top(floor) == c.z_mm)
+  }
+}
+
+test "a picker can follow the steps, and they keep to every rule" (seed: u64) {
+  set_time_limit(120s)
+  (plan, rules) = random_case(seed)
+  report = check(plan, rules, with_steps: true)
+  plain = check(plan, rules)
+  expect report.looked_for_steps == (plain.verdict is :restack and plain.fix is none)
+  expect Report { ..report, looked_for_steps: false, restack: none } == plain
+
+  if report.restack is some(restack) {
+    expect_sound(restack, plan, rules)
+  } else if report.looked_for_steps {
+    // Taking everything off would have done.
+    expect first_safe_order(plan.cartons.map(c => Step.take_off(c)), plan, rules) is none
+  }
+}
+
+test "the steps for a full mixed pallet keep to every rule, and leave nothing off" {
+  set_time_limit(120s)
+  (plan, rules) = full_pallet(25, each(:modular, :odd), 75, 0)
+  restack = check(plan, rules, with_steps: true).restack else panic("no steps")
+  expect_sound(restack, plan, rules)
+  expect restack.left_off == []
+}
+
+test "the order of the cartons doesn't change the steps" (seed: u64) {
+  set_time_limit(120s)
+  (plan, rules) = random_case(seed)
+  var shuffled = copy plan, rng = random.new(~seed)
+  rng.shuffle(edit shuffled.cartons)
+  expect check(shuffled, rules, with_steps: true) == check(plan, rules, with_steps: true)
+}
+
+// Whether these cartons can go back with a pass, with only so many left off, and so many moved.
+fn can_rebuild(
+  loose: [Carton],
+  pallet: Plan,
+  rules: Rules,
+  may_leave: Int,
+  may_move: Int,
+  last_z_mm: Int,
+) -> Bool {
+  if loose.size <= may_leave and passes(pallet, rules) { return true }
+  for c in loose {
+    elsewhere = if may_move > 0 { grid_moves(c, pallet).map(move => move.place(c)) } else { [] }
+    for placed in elsewhere.filter(each => each != c) + [c] {
+      if placed.z_mm < last_z_mm { continue }
+      after = after_step(:put_down(placed), pallet, rules) else continue
+      if judge(after, rules).faults.any(fault => fault is not :off_center(_) | :tipping(_)) {
+        continue
+      }
+
+      rest = loose.filter(other => other != c)
+      if can_rebuild(rest, after, rules, may_leave, may_move - Int(placed != c), placed.z_mm) {
+        return true
+      }
+    }
+  }
+
+  false
+}
+
+// Tries every set of cartons to take off, and every cell for each, from the bottom up.
+fn can_beat(restack: Restack, plan: Plan, rules: Rules) -> Bool {
+  left = restack.left_off.size
+  moved = restack.put_back.size - restack.returned.size
+  for set in 1..1 << plan.cartons.size {
+    var off = List<Carton>()
+    for at, c in plan.cartons {
+      if ((set >> at) & 1) == 1 { off.push(c) }
+    }
+
+    if first_safe_order(off.map(c => Step.take_off(c)), plan, rules) is none { continue }
+    rest = Plan { ..plan, cartons: plan.cartons.filter(c => not off.has(c)) }
+    if left > 0 and can_rebuild(off, rest, rules, left - 1, off.size, 0) { return true }
+    if off.size > restack.take_off.size or off.size == restack.take_off.size and moved == 0 {
+      continue
+    }
+
+    may_move = if off.size < restack.take_off.size { off.size } else { moved - 1 }
+    if can_rebuild(off, rest, rules, left, may_move, 0) { return true }
+  }
+
+  false
+}
+
+// The search may miss the best, so these are fixed pallets, on which it doesn't.
+test "on the smallest pallets, no restack has better counts" {
+  set_time_limit(120s)
+  var tried = 0, missed = List<Int>()
+  for seed in 0..700 {
+    (plan, rules) = random_case(u64(seed))
+    if plan.cartons.size > 3 { continue }
+    restack = check(plan, rules, with_steps: true).restack else continue
+    tried += 1
+    if can_beat(restack, plan, rules) { missed.push(seed) }
+  }
+
+  expect missed == []
+  expect tried >= 40
+}
