@@ -101,9 +101,10 @@ fn shrunk(carton: Carton) -> Carton {
 
 fn lowest_place(carton: Carton, plan: Plan, rules: Rules) -> Carton? {
   stack = Stack(plan, rules.contact_gap_mm)
+  var work = 0
   inside = Rules { ..rules, max_overhang_mm: 0, max_off_center_mm: 1000 }
   for z_mm in find_heights(carton, stack, rules).sorted() {
-    places = find_open_spots(carton, stack, inside, z_mm, 100)
+    places = find_open_spots(carton, stack, inside, z_mm, 100, edit work)
       .sorted_by(spot => (-spot.held_mm2, spot.move.y_mm, spot.move.x_mm))
       .map(spot => spot.move.place(carton))
     if places.first_where(placed => not tips_unloaded(placed, stack)) is some(placed) {

@@ -11,7 +11,7 @@ import ./spots { Spot, Touch, find_heights, find_open_spots, find_spots, finest_
 import ./stack { Stack }
 
 // The work that may go on better places. Every carton that's left off is tried whatever it takes.
-const placing_work = 1_000_000
+const placing_work = 3_000_000
 
 // Each change lowers the cost, so this ends.
 pub fn finished_off(take found: Route, edit job: Job) -> Route {
@@ -49,8 +49,9 @@ fn put_on_top(carton: Carton, site: Judgment, edit job: Job) -> Judgment? {
   }
 
   forecast = Forecast(carton, site)
-  var spots = find_heights(carton, site.stack, job.rules)
-    .flat_map(z_mm => find_open_spots(carton, site.stack, job.rules, z_mm, finest_grid_mm))
+  var spots = find_heights(carton, site.stack, job.rules).flat_map(
+    z_mm => find_open_spots(carton, site.stack, job.rules, z_mm, finest_grid_mm, edit job.work)
+  )
   spots.retain(spot => forecast.could_work(spot))
   spots.sort_by(spot => rank(spot, carton))
   put_in_first(spots, carton, site, edit job)

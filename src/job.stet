@@ -10,7 +10,7 @@ pub type Job {
   pub readonly rules: Rules,
   homes: Map<Text, Carton>,
   // The search stops by this and not by the clock, so that every machine gives the same answer.
-  // Judging one carton counts as 1.
+  // It's a rough measure of time, at about a quarter of a microsecond each.
   pub work: Int,
 }
 
@@ -45,7 +45,7 @@ pub fn Job.missing_from(self, cartons: [Carton]) -> List<Carton> {
 }
 
 pub fn Job.judge(edit self, take cartons: List<Carton>) -> Judgment {
-  @work += cartons.size
+  @work += cartons.size + cartons.size * cartons.size / 100
   judge(Plan { pallet: @plan.pallet, cartons }, @rules)
 }
 

@@ -6,7 +6,7 @@ import ./plan { Carton }
 import ./steps { Steps, newly_in_danger }
 
 // The work that may go on other orders after the first dead end.
-const backtracking_work = 100_000
+const backtracking_work = 400_000
 
 // No safe order was found. `blamed` are the cartons piled on those that a step would endanger.
 pub data Stuck { blamed: Set<Text> }
@@ -30,6 +30,8 @@ type Queue {
   phase: Phase,
   // In the usual order.
   cartons: List<Carton>,
+  // For each, those that have to go first, so that the picker never reaches under a carton.
+  waits_for: List<List<Size>>,
   staying: List<Carton>,
   is_done: List<Bool>,
   dead_ends: List<DeadEnd> = [],
@@ -42,7 +44,21 @@ data DeadEnd { stuck: Stuck, was_done: List<(Size, Bool)> }
 
 // Returns positions in `cartons`.
 fn safe_order(phase: Phase, cartons: [Carton], staying: [Carton], edit job: Job) -> List<Size> {
-  var queue = Queue { phase, cartons, staying, is_done: List.filled(cartons.size, false) }
+  waits_for = cartons.map(carton => {
+    List<Size>.filled_by(cartons.size, at => at).filter(at => match phase {
+      :taking_off => cartons[at].block().is_above(carton.block())
+      :putting_back => carton.block().is_above(cartons[at].block())
+    })
+  })
+
+  var queue = Queue {
+    phase,
+    cartons,
+    waits_for,
+    staying,
+    is_done: List.filled(cartons.size, false),
+  }
+
   faults = job.judge(queue.on_pallet()).faults
   queue.finish(faults, edit job).reversed()
 }
@@ -54,7 +70,7 @@ fn Queue.finish(edit self, faults: [Fault], edit job: Job) -> List<Size> fails S
 
   var blamed = Set<Text>(), tried = List<Size>()
   for at in 0..@cartons.size {
-    if @is_done[at] or @has_to_wait(at, _ => true) { continue }
+    if @is_done[at] or @waits_for[at].any(other => not @is_done[other]) { continue }
 
     @is_done[at] = true
     var rest = @finish_after(faults, edit job) catch stuck {
@@ -80,6 +96,7 @@ fn Queue.finish(edit self, faults: [Fault], edit job: Job) -> List<Size> fails S
 
 // The same, once a step is marked as done that may not be safe. `faults` are from before it.
 fn Queue.finish_after(edit self, faults: [Fault], edit job: Job) -> List<Size> fails Stuck {
+  job.work += @dead_ends.size / 8 + @cartons.size / 2
   for end in @dead_ends {
     if end.was_done.all(((at, was)) => @is_done[at] == was) { fail end.stuck }
   }
@@ -91,28 +108,12 @@ fn Queue.finish_after(edit self, faults: [Fault], edit job: Job) -> List<Size> f
 
 // Whether any of the blamed cartons that hasn't been tried could be the next of them to go.
 fn Queue.could_get_on(self, blamed: Set<Text>, tried: [Size]) -> Bool {
-  @positions_of(blamed).any(at => {
-    not @is_done[at] and not tried.has(at) and not @has_to_wait(at, other => blamed.has(other.id))
-  })
+  pending = @positions_of(blamed).filter(at => not @is_done[at])
+  pending.any(at => not tried.has(at) and not @waits_for[at].any(other => pending.has(other)))
 }
 
 fn Queue.positions_of(self, ids: Set<Text>) -> List<Size> {
   ids.filter_map(id => @cartons.find_where(carton => carton.id == id))
-}
-
-// Whether a carton that `counts` has to go first, so that the picker never reaches under another.
-fn Queue.has_to_wait(self, at: Size, counts: fn(Carton) -> Bool) -> Bool {
-  block = @cartons[at].block()
-  for k, other in @cartons {
-    is_in_the_way = match @phase {
-      :taking_off => other.block().is_above(block)
-      :putting_back => block.is_above(other.block())
-    }
-
-    if is_in_the_way and not @is_done[k] and counts(other) { return true }
-  }
-
-  false
 }
 
 fn Queue.on_pallet(self) -> List<Carton> {

@@ -32,7 +32,7 @@ pub fn put_in_first(spots: [Spot], carton: Carton, site: Judgment, edit job: Job
 // The carton's place has to be free.
 pub fn put(placed: Carton, site: Judgment, edit job: Job) -> Judgment? {
   cartons = site.stack.cartons
-  job.work += 1 + cartons.size / 32
+  job.work += 1 + cartons.size / 16
   if not cartons.all(other => may_be_neighbors(placed, other, job.rules)) { return none }
   if tips_unloaded(placed, site.stack) { return none }
 

@@ -156,8 +156,7 @@ fn put_elsewhere(
   huddle = huddle_for(carton, site, style, rules)
   var last_resorts = List<Spot>()
   for z_mm in heights {
-    var spots = find_open_spots(carton, site.stack, rules, z_mm, style.grid_mm)
-    job.work += site.stack.cartons.size / 2 + spots.size + 2000 / style.grid_mm
+    var spots = find_open_spots(carton, site.stack, rules, z_mm, style.grid_mm, edit job.work)
     spots.retain(spot => forecast.could_work(spot) and could_steady(spot, carton, forecast, site))
     spots.sort_by(spot => rank(spot, carton))
     if style.aim is :anywhere { rng.shuffle(edit spots) }

@@ -10,7 +10,7 @@ import ./route { Cost, Route, find_route, least_cost }
 import ./steps { Steps, is_restack }
 
 // The search stops at whichever comes first. This much work takes about two seconds.
-const max_work = 7_000_000
+const max_work = 9_000_000
 const base_rounds = 1000
 const rounds_per_carton = 200
 

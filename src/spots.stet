@@ -40,19 +40,21 @@ pub fn find_spots(carton: Carton, rest: Stack, rules: Rules, must_bear: Bool) ->
   for z_mm in find_heights(carton, rest, rules) {
     level = Level.at(z_mm, carton.height_mm, neighbors, rules.contact_gap_mm)
     if must_bear and level.roofs.is_empty() { continue }
-    level.add_spots(edit spots, carton, lean, rest.pallet, rules, must_bear)
+    _ = level.add_spots(edit spots, carton, lean, rest.pallet, rules, must_bear)
   }
 
   spots
 }
 
 // Lists those at one height that have nothing above them. The grid may be coarser than usual.
+// `work` is as in job.stet.
 pub fn find_open_spots(
   carton: Carton,
   rest: Stack,
   rules: Rules,
   z_mm: Distance,
   grid_mm: Int,
+  edit work: Int,
 ) -> List<Spot> {
   neighbors = neighbors_in(rest)
   level = Level {
@@ -62,20 +64,24 @@ pub fn find_open_spots(
   }
 
   var spots = List<Spot>()
-  level.add_spots(edit spots, carton, Lean.of(rest.cartons, rest.pallet), rest.pallet, rules, false)
+  lean = Lean.of(rest.cartons, rest.pallet)
+  effort = level.add_spots(edit spots, carton, lean, rest.pallet, rules, false)
+  work += rest.cartons.size / 2 + effort / 64 + 2 * spots.size
   spots
 }
 
 // Returns the heights that aren't too high for the carton, and have enough bare surface to hold it.
 pub fn find_heights(carton: Carton, rest: Stack, rules: Rules) -> List<Distance> {
   var surfaces = rest.cartons.map(each => (each.block().z.to, each.block().footprint().area()))
-  for footing in rest.footings {
+  var deck_mm2 = rest.pallet.deck().area()
+  for at, footing in rest.footings {
     if footing.is_floating { continue }
+    if footing.contacts.is_empty() { deck_mm2 -= rest.patches(at).sum(patch => patch.area()) }
     for contact in footing.contacts { surfaces[contact.below].1 -= contact.patch.area() }
   }
 
   surfaces.retain(((_, bare_mm2)) => bare_mm2 > 0)
-  surfaces.insert(0, (0, rest.pallet.deck().area()))
+  surfaces.insert(0, (0, deck_mm2))
   Set.of(surfaces.map(((top, _)) => top)).filter_map(height => {
     z_mm = try Distance.of(height)
     bare_mm2 =
@@ -103,6 +109,7 @@ fn Level.at(z_mm: Distance, height_mm: Int, neighbors: [Neighbor], gap_mm: Int) 
   }
 }
 
+// Returns about how many comparisons it took.
 fn Level.add_spots(
   self,
   edit spots: List<Spot>,
@@ -111,18 +118,28 @@ fn Level.add_spots(
   pallet: Pallet,
   rules: Rules,
   must_bear: Bool,
-) {
+) -> Int {
+  var effort = 0
   for is_turned in [false, true] {
     if is_turned and carton.width_mm == carton.depth_mm { continue }
     start = Move { carton: carton.id, x_mm: carton.x_mm, y_mm: carton.y_mm, z_mm: @z_mm, is_turned }
     placed = start.place(carton)
     (xs, ys) = @balanced_positions(placed, rest, pallet, rules)
+    effort += 16 * (xs.size + ys.size)
     for x_mm in xs {
       x = Span { from: x_mm, to: x_mm + placed.width_mm }
       if @z_mm > 0 and not @could_hold(x, placed.depth_mm, rules) { continue }
       row = @across(x)
+      effort += 64 + @obstacles.size + 2 * ys.size
+      var free_from = Int.min_value()
       for y_mm in ys {
+        if y_mm < free_from { continue }
         base = Rect { x, y: Span { from: y_mm, to: y_mm + placed.depth_mm } }
+        if row.obstacles.first_where(each => each.block.y.overlaps(base.y)) is some(obstacle) {
+          free_from = obstacle.block.y.to
+          continue
+        }
+
         held_mm2 = row.held_mm2(base, pallet) else continue
         if not is_held_enough(held_mm2, base.area(), rules) { continue }
         roofs = touches(base, row.roofs)
@@ -136,6 +153,8 @@ fn Level.add_spots(
       }
     }
   }
+
+  effort
 }
 
 // Balance is judged on each axis separately, so it can narrow each list before they're combined.
@@ -210,7 +229,6 @@ fn Level.across(self, x: Span) -> Level {
 // Returns how much of a base would be held up, or none if a carton can't be put down there. The
 // level has to have been narrowed to the base by `across`.
 fn Level.held_mm2(self, base: Rect, pallet: Pallet) -> Int? {
-  if @obstacles.any(each => each.block.y.overlaps(base.y)) { return none }
   if @z_mm == 0 { return base.shared_with(pallet.deck())?.area() }
 
   // A carton that's put down touches something, though its other floors may be a little lower.
