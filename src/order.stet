@@ -2,6 +2,7 @@
 // leaves a safe way to finish.
 import ./faults { Fault }
 import ./job { Job, piled_on }
+import ./judging { Judgment }
 import ./plan { Carton }
 import ./steps { Steps, newly_in_danger }
 
@@ -13,9 +14,7 @@ pub data Stuck { blamed: Set<Text> }
 
 pub fn in_safe_order(steps: Steps, edit job: Job) -> Steps fails Stuck {
   staying = steps.stage(job.plan, steps.take_off.size).cartons
-  off = steps.take_off
-    .map(id => copy job.home(id))
-    .sorted_by(carton => (-carton.z_mm, carton.x_mm, carton.y_mm))
+  off = steps.take_off.map(id => copy job.home(id)).sorted_by(carton => turn_to_come_off(carton))
   moves = steps.put_back.sorted_by(move => (move.z_mm, move.x_mm, move.y_mm))
   back = moves.map(move => move.place(job.home(move.carton)))
   Steps {
@@ -23,6 +22,26 @@ pub fn in_safe_order(steps: Steps, edit job: Job) -> Steps fails Stuck {
     put_back: safe_order(:putting_back, back, staying, edit job).map(at => moves[at]),
   }
 }
+
+// Takes off every carton that can safely come off, in the usual order, with no looking ahead.
+pub fn stripped(given: Judgment, edit job: Job) -> Judgment {
+  var site = copy given
+  while without_next(site, edit job) is some(after) { site = after }
+  site
+}
+
+fn without_next(site: Judgment, edit job: Job) -> Judgment? {
+  cartons = site.stack.cartons
+  for carton in cartons.sorted_by(each => turn_to_come_off(each)) {
+    if cartons.any(other => other.block().is_above(carton.block())) { continue }
+    after = job.judge(cartons.filter(other => other.id != carton.id))
+    if newly_in_danger(site.faults, after.faults) is none { return after }
+  }
+
+  none
+}
+
+fn turn_to_come_off(carton: Carton) -> (Int, Int, Int) { (-carton.z_mm, carton.x_mm, carton.y_mm) }
 
 type Phase = taking_off | putting_back
 

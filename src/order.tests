@@ -56,6 +56,14 @@ test "where there's no safe order, the cartons that balance each other are blame
   expect order_for(plan) fails Stuck { blamed: Set.of(["left", "right"]) }
 }
 
+test "stripping a pallet leaves just the cartons that hold each other in place" {
+  locked = seesaw([("left", 0, 0, 5000), ("right", 600, 0, 5000)])
+  others = [carton("label", 390, 0, 250, width: 20, weight: 1), carton("stray", 800, 400, 0)]
+  var job = Job(plan_of(locked + others), snug_rules(0))
+  given = job.judge(job.plan.cartons)
+  expect stripped(given, edit job).stack.cartons == locked
+}
+
 // Tries every order of the tins, with no shortcuts, and returns the first that tips nothing.
 fn first_order(tins: [Carton], bare: [Carton]) -> List<Text>? {
   if tins.is_empty() { return [] }

@@ -4,6 +4,7 @@ import random { Rng }
 import ./finishing { finished_off }
 import ./job { Job }
 import ./judging { Judgment }
+import ./order { stripped }
 import ./plan { Plan, Rules }
 import ./rework { reworked }
 import ./route { Cost, Route, find_route, least_cost }
@@ -23,6 +24,7 @@ type Search {
   given: Judgment,
   drafts: List<Draft?>,
   best: Route? = none,
+  has_stripped: Bool = false,
   // The seed is fixed, so that a plan always gets the same steps.
   rng: Rng = random.new(0),
 }
@@ -67,8 +69,7 @@ fn Search.rework_draft(edit self, at: Size, progress: F64, edit job: Job) {
   if @is_best(cost) {
     // Steps take far longer to work out than a round does, so the other drafts go unchecked.
     route = find_route(site.stack, edit job) else {
-      @drafts[at] =
-        @best.map(best => Draft { site: job.judge(best.finished.cartons), cost: best.cost })
+      @drafts[at] = @safe_draft(edit job)
       return
     }
 
@@ -80,6 +81,17 @@ fn Search.rework_draft(edit self, at: Size, progress: F64, edit job: Job) {
   allowance = -2.0 * (1.0 - progress) * (1.0 - @rng.float()).ln()
   if @drafts[at] is some(draft) and badness(cost) > badness(draft.cost) + allowance { return }
   @drafts[at] = Draft { site, cost }
+}
+
+// Returns the best pallet that has safe steps. If there's none yet, some cartons may be holding
+// each other in place, and a pallet with just those on it may do.
+fn Search.safe_draft(edit self, edit job: Job) -> Draft? {
+  if @best is none and not replace(edit @has_stripped, true) {
+    bare = stripped(@given, edit job)
+    if bare.faults.is_empty() { @best = find_route(bare.stack, edit job) }
+  }
+
+  @best.map(best => Draft { site: job.judge(best.finished.cartons), cost: best.cost })
 }
 
 fn Search.is_best(self, cost: Cost) -> Bool {

@@ -32,3 +32,23 @@ test "a carton that fits nowhere is left off, even if it's the only one" {
   expect find_restack(plan_of([carton("a", 0, 0, 0)], 399, 400), snug_rules())
     == Steps { take_off: ["a"], put_back: [] }
 }
+
+test "cartons that hold each other in place are left alone, and the rest are restacked" {
+  rules = Rules {
+    ..snug_rules(25),
+    keep_apart: [KeepApart { goods: "cleaning", from: "food", min_gap_mm: 1000 }],
+  }
+
+  // It would be less to leave off if the bleach could be taken out.
+  cartons = [
+    carton("bleach", 300, 0, 0, width: 200, goods: "cleaning"),
+    carton("tray", 0, 0, 200, width: 800, height: 50, goods: "paper"),
+    carton("towels", 0, 0, 250, width: 200, weight: 9000, goods: "paper"),
+    carton("napkins", 600, 0, 250, width: 200, weight: 9000, goods: "paper"),
+    carton("beans", 800, 0, 0),
+    carton("rice", 800, 400, 0),
+  ]
+
+  expect find_restack(plan_of(cartons), rules)
+    == Steps { take_off: ["beans", "rice"], put_back: [] }
+}
