@@ -3,6 +3,7 @@ pub module
 
 import json { Json }
 import ./src/faults
+import ./src/following { harms_none, is_stage, loses_none }
 import ./src/handling { can_be_made, stands_without }
 import ./src/judging { Judgment, faultless_stack_stands, judge }
 import ./src/laws { can_be_judged, is_balanced, is_well_placed }
@@ -10,7 +11,7 @@ import ./src/moves { held_up_by, is_fix, without }
 import ./src/plan
 import ./src/restack { find_restack }
 import ./src/search { find_fix }
-import ./src/steps { Steps }
+import ./src/steps { Steps, is_restack }
 
 // What a caller gives.
 pub type Plan = plan.Plan
@@ -143,6 +144,42 @@ pub fn check(plan: Plan, rules: Rules, with_steps: Bool = false) -> Report fails
       and every carton in after.cartons { is_well_placed(carton, after, rules) }
   }
 
+  // Steps are looked for exactly if they're asked for, and there's no other way to a pass.
+  claim if succeeds {
+    result.looked_for_steps == (with_steps and result.verdict is :restack and result.fix is none)
+      and (result.looked_for_steps or result.restack is none)
+  }
+
+  // No steps are given unless they've been checked in full.
+  claim if succeeds and result.restack is some(restack) { is_restack(restack.steps(), plan, rules) }
+
+  // If I follow the steps, the pallet passes, and it's the one that the report shows.
+  claim if succeeds and result.restack is some(restack) {
+    finished = restack.steps().applied_to(plan)
+    can_be_judged(finished, rules)
+      and judge(finished, rules).faults.is_empty()
+      and restack.plan.pallet == plan.pallet
+      and is_permutation(restack.plan.cartons, finished.cartons)
+  }
+
+  // No step makes a carton crushed, unsupported or tipping, or has me reach under another carton.
+  claim if succeeds and result.restack is some(restack) {
+    steps = restack.steps()
+    every done in 0..steps.count() {
+      before = steps.stage(plan, done)
+      after = steps.stage(plan, done + 1)
+      steps.is_in_reach(done, before, after)
+        and harms_none(before, after, rules, judge(before, rules), judge(after, rules))
+    }
+  }
+
+  // No carton is lost, doubled or altered, and one that no step names stays where it was.
+  claim if succeeds and result.restack is some(restack) {
+    steps = restack.steps()
+    loses_none(plan, steps.applied_to(plan), restack.left_off)
+      and is_stage(steps.applied_to(plan), plan, steps.take_off, steps.put_back)
+  }
+
   if plan.problem(rules) is some(problem) { fail problem }
 
   judgment = judge(plan, rules)
@@ -171,7 +208,15 @@ fn with_landmarks(move: Move, before: Judgment, after: Judgment) -> Fix {
   }
 }
 
+fn Restack.steps(self) -> Steps {
+  Steps { take_off: @take_off, put_back: @put_back.map(fix => fix.move) }
+}
+
 fn restack_by(steps: Steps, plan: Plan, rules: Rules) -> Restack {
+  claim result.steps() == steps and result.left_off == steps.left_off()
+  claim result.plan.pallet == plan.pallet
+  claim is_permutation(result.plan.cartons, steps.applied_to(plan).cartons)
+
   after = judge(steps.applied_to(plan), rules)
   returned = steps.put_back.filter(move => {
     plan.cartons.any(carton => carton.id == move.carton and move.place(carton) == carton)

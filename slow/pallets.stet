@@ -76,7 +76,9 @@ fn sample(product: Product, sizes: Sizes, edit rng: Rng) -> Carton {
   }
 
   Carton {
+    // allow(slow-guard): the names are short.
     id: product.name,
+    // allow(slow-guard): the names are short.
     goods: product.goods,
     x_mm: 0,
     y_mm: 0,

@@ -6,7 +6,7 @@ import ./moves { Move }
 import ./plan { Carton, Plan, Rules }
 
 // It's the same carton in the move's place, upright, and turned only if the move says so.
-spec fn is_moved(now: Carton, was: Carton, move: Move) -> Bool {
+pub spec fn is_moved(now: Carton, was: Carton, move: Move) -> Bool {
   (now.x_mm, now.y_mm, now.z_mm) == (move.x_mm, move.y_mm, move.z_mm)
     and (if move.is_turned { (now.depth_mm, now.width_mm) } else { (now.width_mm, now.depth_mm) })
       == (was.width_mm, was.depth_mm)

@@ -2,8 +2,10 @@
 // again, mostly for the better. As the work runs out, it drops those that are doing worst.
 import random { Rng }
 import ./finishing { finished_off }
+import ./following { harms_none }
 import ./job { Job }
-import ./judging { Judgment }
+import ./judging { Judgment, judge }
+import ./laws { can_be_judged }
 import ./order { stripped }
 import ./plan { Plan, Rules }
 import ./rework { reworked }
@@ -31,6 +33,14 @@ type Search {
 
 pub fn find_restack(plan: Plan, rules: Rules) -> Steps? {
   claim if result is some(steps) { is_restack(steps, plan, rules) }
+  claim if result is some(steps) and can_be_judged(plan, rules) {
+    every done in 0..steps.count() {
+      before = steps.stage(plan, done)
+      after = steps.stage(plan, done + 1)
+      steps.is_in_reach(done, before, after)
+        and harms_none(before, after, rules, judge(before, rules), judge(after, rules))
+    }
+  }
 
   var job = Job(plan, rules)
   route = finished_off(try best_route(edit job), edit job)

@@ -1,7 +1,14 @@
 // Decides whether some steps safely restack a plan. The search for steps only proposes, and this
 // has the last word.
+part proofs/steps
+
 import ./faults { Fault }
-import ./judging { judge }
+import ./following {
+  are_distinct, comes_from, harms_none, is_crushed, is_on, is_stage, is_tipping, is_top_of,
+  is_unsupported, loses_none,
+}
+import ./judging { Judgment, judge }
+import ./laws { are_thicker_than, can_be_judged, is_supported }
 import ./moves { Move }
 import ./plan { Carton, Plan, Rules }
 
@@ -12,6 +19,8 @@ pub fn Steps.count(self) -> Int { @take_off.size + @put_back.size }
 
 // Returns the pallet as it is once this many of the steps are done.
 pub fn Steps.stage(self, plan: Plan, done: Size) -> Plan {
+  claim is_stage(result, plan, @off_by(done), @back_by(done))
+
   off = @take_off.first_items(done)
   back = @put_back.first_items(done - off.size)
   var cartons = List<Carton>()
@@ -30,19 +39,68 @@ pub fn Steps.applied_to(self, plan: Plan) -> Plan { @stage(plan, @count()) }
 
 // In the order that they came off.
 pub fn Steps.left_off(self) -> List<Text> {
+  claim every id: Text {
+    result.has(id) == (@take_off.has(id) and every move in @put_back { move.carton != id })
+  }
+
+  claim if are_distinct(@take_off) { are_distinct(result) }
+
   @take_off.filter(id => not @put_back.any(move => move.carton == id))
+}
+
+// The cartons that have come off once this many steps are done, and the moves that have been made.
+pub spec fn Steps.off_by(self, done: Int) -> [Text] { @take_off[..done.clamp(0, @take_off.size)] }
+
+pub spec fn Steps.back_by(self, done: Int) -> [Move] {
+  @put_back[..(done - @take_off.size).clamp(0, @put_back.size)]
+}
+
+// The next step takes its carton from the top of the pallet, or puts it there.
+pub spec fn Steps.is_in_reach(self, done: Int, before: Plan, after: Plan) -> Bool {
+  if @take_off.get(done) is some(id) { return is_top_of(id, before, after) }
+  @put_back.get(done - @take_off.size) is some(move) and is_top_of(move.carton, after, before)
 }
 
 // Whether a picker can take every step safely, and the plan then passes.
 pub fn is_restack(steps: Steps, plan: Plan, rules: Rules) -> Bool {
+  claim if result and can_be_judged(plan, rules) {
+    every done in 0..steps.count() {
+      before = steps.stage(plan, done)
+      after = steps.stage(plan, done + 1)
+      steps.is_in_reach(done, before, after)
+        and harms_none(before, after, rules, judge(before, rules), judge(after, rules))
+    }
+  }
+
+  claim if result and can_be_judged(plan, rules) {
+    loses_none(plan, steps.applied_to(plan), steps.left_off())
+  }
+
+  claim if result {
+    finished = steps.applied_to(plan)
+    can_be_judged(finished, rules) and judge(finished, rules).faults.is_empty()
+  }
+
   for done in 0..steps.count() {
+    invariant every k in 0..min(done, steps.take_off.size) { steps.takes_anew(k, plan) }
+
     if not can_take_next(steps, done, plan, rules) { return false }
   }
 
-  judge(steps.applied_to(plan), rules).faults.is_empty()
+  finished = steps.applied_to(plan)
+  finished.problem(rules) is none and judge(finished, rules).faults.is_empty()
 }
 
 fn can_take_next(steps: Steps, done: Size, plan: Plan, rules: Rules) -> Bool {
+  claim if result and can_be_judged(plan, rules) {
+    before = steps.stage(plan, done)
+    after = steps.stage(plan, done + 1)
+    steps.is_in_reach(done, before, after)
+      and harms_none(before, after, rules, judge(before, rules), judge(after, rules))
+  }
+
+  claim if result and done < steps.take_off.size { steps.takes_anew(done, plan) }
+
   before = steps.stage(plan, done)
   after = steps.stage(plan, done + 1)
   is_in_reach = if done < steps.take_off.size {
@@ -52,13 +110,31 @@ fn can_take_next(steps: Steps, done: Size, plan: Plan, rules: Rules) -> Bool {
     is_lifted(steps.put_back[done - steps.take_off.size].carton, after, before)
   }
 
-  is_in_reach
-    and after.problem(rules) is none
-    and newly_in_danger(judge(before, rules).faults, judge(after, rules).faults) is none
+  is_in_reach and is_harmless(before, after, rules)
+}
+
+fn is_harmless(before: Plan, after: Plan, rules: Rules) -> Bool {
+  claim if result and are_thicker_than(before.cartons, rules.contact_gap_mm) {
+    harms_none(before, after, rules, judge(before, rules), judge(after, rules))
+  }
+
+  if after.problem(rules) is not none { return false }
+  was = judge(before, rules)
+  now = judge(after, rules)
+  if newly_in_danger(was.faults, now.faults) is not none { return false }
+  prove if are_thicker_than(before.cartons, rules.contact_gap_mm) {
+    harms_none(before, after, rules, was, now)
+  } by {
+    old_dangers_harm_none(before, after, rules, was, now)
+  }
+
+  true
 }
 
 // Whether the carton is on the one pallet, with nothing above it, and isn't on the other.
 fn is_lifted(id: Str, on: Plan, off: Plan) -> Bool {
+  claim if result { is_top_of(id, on, off) }
+
   carton = on.cartons.first_where(each => each.id == id) else return false
   not on.cartons.any(other => other.block().is_above(carton.block()))
     and not off.cartons.any(other => other.id == id)
@@ -66,11 +142,17 @@ fn is_lifted(id: Str, on: Plan, off: Plan) -> Bool {
 
 // Returns the highest carton that's crushed, unsupported or tipping, and wasn't so before.
 pub fn newly_in_danger(before: [Fault], after: [Fault]) -> Text? {
+  claim if result is none {
+    every fault in after { is_old(fault, before) }
+  }
+
   fault = try after.last_where(now => is_new_danger(now, before))
   fault.cartons()[0]
 }
 
 fn is_new_danger(fault: Fault, before: [Fault]) -> Bool {
+  claim result == not is_old(fault, before)
+
   match fault {
     :crushed(now) => not before.any(was => was is :crushed(f) and f.carton == now.carton)
     :unsupported(now) => not before.any(was => was is :unsupported(f) and f.carton == now.carton)
