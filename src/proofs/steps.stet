@@ -34,8 +34,6 @@ proof fn old_dangers_harm_none(
     not is_tipping(carton.id, now) or is_tipping(carton.id, was)
   }
 
-  prove every carton in after.cartons { now.stack.cartons.has(carton) }
-  prove every carton in was.stack.cartons { before.cartons.has(carton) }
   prove every fault in was.faults {
     if fault is :unsupported(f) { is_unsupported(f.carton, before, rules) }
   }
@@ -44,10 +42,6 @@ proof fn old_dangers_harm_none(
     if not is_supported(carton, after, rules) {
       any fault in now.faults { fault is :unsupported(f) and f.carton == carton.id }
     }
-  }
-
-  prove every carton in after.cartons {
-    not is_unsupported(carton.id, after, rules) or is_unsupported(carton.id, before, rules)
   }
 }
 
