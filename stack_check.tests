@@ -71,3 +71,22 @@ test "the largest cartons, at the ends of every range, are judged and fixed" {
   fix = check(plan, lax_rules()).fix else panic("no fix")
   expect fix.move == Move { carton: "high", x_mm: 0, y_mm: 0, z_mm: 100_000 }
 }
+
+test "the largest cartons, at the ends of every range, are restacked" {
+  set_time_limit(120s)
+  huge = carton(
+    "low",
+    -100_000,
+    100_000,
+    0,
+    100_000,
+    100_000,
+    100_000,
+    weight: 1_000_000_000,
+    max_load: 1_000_000_000,
+  )
+  plan = plan_of([huge, Carton { ..huge, id: "high", z_mm: 100_000 }], 100_000, 100_000)
+  rules = Rules { ..lax_rules(), min_support_percent: 100, max_overhang_mm: 0 }
+  restack = check(plan, rules, with_steps: true).restack else panic("no steps")
+  expect restack.take_off == ["high", "low"] and restack.left_off == []
+}
