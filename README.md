@@ -2,7 +2,8 @@
 
 Judges a mixed pallet's stacking plan for crushing, support, balance, overhang and separation of
 goods. It answers pass or restack, names the cartons at fault, and looks for one move that fixes
-them. It's a Stet library, with a small command that drives it.
+them, or on request for the steps of a restack. It's a Stet library, with a small command that
+drives it.
 
 ## The command
 Build it with `stet release -o out/stack-check`.
@@ -18,6 +19,27 @@ Build it with `stet release -o out/stack-check`.
 `--loads` also lists what each carton carries and rests on, and `--json` prints the whole report. A
 plan named `-` is read from standard input. The exit code is 0 for pass, 1 for restack, 2 for input
 that can't be read or judged, and 3 if the output was lost.
+
+If a plan fails and has no single move, `--steps` gives the steps of a restack. NOTES.md has their
+rules. The exit code is still 1, and `--loads` still describes the plan as given.
+
+    $ out/stack-check --rules examples/rules.json --steps examples/buried.json
+    RESTACK: 3 cartons, 31 kg
+    - beans overhangs the left edge by 30 mm, limit 10 mm.
+    - bleach (cleaning) must be at least 100 mm from rice (food).
+    - bleach (cleaning) must not be above beans and rice (food).
+    Steps:
+    1. Take off bleach.
+    2. Take off rice.
+    3. Take off beans.
+    4. Put beans onto the deck, flush with the left edge and flush with the front edge of the pallet.
+    5. Put rice back where it was.
+    Then it passes: 2 cartons, 17 kg.
+    Left for another pallet: bleach (14 kg).
+
+With `--json`, the report then has a `restack`. It holds `take_off` (ids, in order), `put_back` (in
+order, each like `fix`), `left_off` (ids) and `plan`, the finished pallet, which can be read back
+in.
 
 ## Plans and rules
 Both are JSON, in whole millimeters (up to 100 m) and grams (up to 1,000 t). See examples/.
@@ -41,7 +63,8 @@ left corner of the deck.
 ## The library
 Add it to a Stet program with `stet add THIS_FOLDER warehouse/stack_check`. Its `check` takes a
 `Plan` and `Rules`, and returns a `Report`. It fails with `Invalid` for a plan that can't exist,
-such as one with two cartons in the same space.
+such as one with two cartons in the same space. `check(plan, rules, with_steps: true)` does what
+`--steps` does.
 
     import warehouse/stack_check { Plan, Rules, check }
     import warehouse/stack_check/wording { instructions }
@@ -52,8 +75,8 @@ such as one with two cartons in the same space.
 
 ## What's proved
 These hold of every call of `check` that returns, and its claims are in stack_check.stet. Their
-terms are defined apart from the code, mostly in src/laws.stet, equilibrium.stet, blame.stet and
-handling.stet. The proofs start at a `Plan` and end at the `Report`.
+terms are defined apart from the code, mostly in src/laws.stet, equilibrium.stet, blame.stet,
+handling.stet and following.stet. The proofs start at a `Plan` and end at the `Report`.
 
 **Loads**
 - The weight reaching the pallet equals the cartons' total weight, to the gram.
@@ -87,7 +110,20 @@ suggested. That check is proved to mean all of this:
   unsupported or tipping at all. One that's already crushed may carry more.
 - The plan then has no faults, so no carton is unsupported.
 
+**The steps of a restack.** These too hold because the steps are checked in full on every call,
+before they're given. That check is proved to mean all of this:
+- After the last step the pallet has no faults, and the report's `plan` has just its cartons.
+- Each carton is taken off or put down with nothing anywhere straight above it, in free space.
+- After each step, a carton is crushed, unsupported or tipping only if it was so just before. One
+  that's already crushed may carry more.
+- Each carton ends on the pallet or in `left_off`, once. One that no step names is as it was, and
+  one that goes back differs only in its place and a quarter turn.
+
 ## What's only tested
+- The rest of the rules for steps: that they're found, their order, that no carton is left off that
+  one more step could add, that none is handled for nothing, and which are said to go back where
+  they were. On random pallets, the steps are followed one by one and compared with trying every
+  order.
 - How a bridge divides its load for tipping, and that the division adds up when the load is over its
   contacts. On random leaning stacks, each tower that stands by itself is compared with its center
   of weight, and each pass with a linear program for whether the stack can stand.
@@ -103,8 +139,41 @@ suggested. That check is proved to mean all of this:
   within the ranges makes `check` panic.
 - Reading and writing JSON, where ranges and names are checked at run time, and the wording.
 
+## How good a restack is
+The search rebuilds the pallet some thousands of times, and keeps the best. It stops after a fixed
+amount of work, so a plan always gets the same steps, but **it may miss the best restack**:
+- It may leave off cartons that another stacking would hold, or take off more than it has to. On
+  126 random pallets of up to four cartons, trying every restack on the grid found none with
+  better counts. For larger ones the best isn't known.
+- It can't aim for an exact balance, so with `max_off_center_mm` at 0 it leaves most cartons off.
+- Where many cartons balance each other, it gives up on finding an order after a while. It may then
+  miss safe steps, or add a carton as the last step when it could have gone earlier.
+
+These are the results on 20 full mixed pallets for each row, from slow/measure.stet. Each has 11
+products in a careless order, under a height limit just above its top, with soap that must be kept
+from food. Cartons of the `same` size fill every space from 60 up, `modular` ones go in steps of
+50 mm or so, and `odd` ones seldom line up. The counts of cartons are means.
+
+| Cartons | Sizes | Support | Steps found | None left off | Left off | Taken off | In a new place | Slowest |
+|-|-|-|-|-|-|-|-|-|
+| 25 | same | 75% | 19 of 19 | 19 | 0.0 | 6.5 | 5.8 | 1.7 s |
+| 25 | modular | 75% | 20 of 20 | 20 | 0.0 | 11.4 | 9.1 | 2.1 s |
+| 25 | odd | 75% | 20 of 20 | 20 | 0.0 | 9.4 | 8.1 | 1.4 s |
+| 25 | odd | 50% | 20 of 20 | 20 | 0.0 | 10.4 | 9.7 | 1.5 s |
+| 60 | same | 75% | 20 of 20 | 0 | 2.7 | 16.4 | 10.2 | 2.1 s |
+| 60 | modular | 75% | 20 of 20 | 19 | 0.1 | 34.0 | 28.1 | 2.2 s |
+| 60 | odd | 75% | 20 of 20 | 19 | 0.2 | 33.1 | 30.1 | 1.7 s |
+| 60 | odd | 50% | 20 of 20 | 20 | 0.0 | 36.1 | 32.6 | 1.9 s |
+| 100 | same | 75% | 20 of 20 | 0 | 6.3 | 38.4 | 17.8 | 2.1 s |
+| 100 | modular | 75% | 20 of 20 | 18 | 0.3 | 57.6 | 50.6 | 2.2 s |
+| 100 | odd | 75% | 20 of 20 | 19 | 0.1 | 54.5 | 48.3 | 1.6 s |
+| 100 | odd | 50% | 19 of 20 | 15 | 0.4 | 62.2 | 57.8 | 2.2 s |
+
 ## Speed
 A verdict on 2,160 cartons takes about 10 ms. The search for a move took under 2 s on mixed pallets
 of up to 100 cartons, and up to 16 s on about 2,000. The slowest cases found are 350 interlocked
 cartons with a rule of only 20% support and no fix. They took 23 s with every bottom carton rated at
 its load to the gram, and 2 minutes with a tipping carton under half of the stack.
+
+With `--steps`, the slowest of about 200 awkward pallets of 100 cartons took 5 s. On 2,160 cartons
+it took from 9 s, for one crushed carton, to 86 s and 830 MB, with half of them to leave off.
