@@ -1,7 +1,10 @@
 # Notes
 
 ## Open questions
-None. The owner settled the first eight as they stood, and they're now among the other rules.
+1. Whole centimeters can clash with rules 3, 4, 9 and 10. A 395 mm carton fits a 600 mm pallet at
+   205 mm, but at "21 cm" it overhangs. The rules win, so just such a distance stays exact, as
+   "205 mm". Would you rather have the picker sent to another place, on a whole centimeter, where
+   there is one? That would change the moves in the JSON report too.
 
 ## Rules that must always hold
 1. The weight reaching the pallet equals the cartons' total weight, to the gram.
@@ -55,6 +58,20 @@ None. The owner settled the first eight as they stood, and they're now among the
 - One move is suggested. Cartons with nothing above them are tried first, then those that a fault
   names, then the lightest. It goes to the best supported place, then the one on the fewest cartons,
   then one that needs no turn, then the nearest.
+
+## Rules for a carton's new place
+- In the `Fix:` line and in steps, a distance from the pallet's edge is given to the nearest whole
+  centimeter, however long it is. A half goes away from the edge, so 15 mm past it is "2 cm past".
+  One that comes to 0 is "flush with" the edge.
+- Rules 3, 4, 9 and 10 hold of the places as they're worded, as well as of the report's exact ones.
+  So a distance stays exact, in millimeters, if rounding it would break one of them, or would put
+  the carton in another's space, out of reach, or off the surface that sets its height.
+- If a move's or a restack's distances can all be rounded, they are. Otherwise one stays in
+  millimeters only if it can't be rounded with the others as they're worded. So a line may have both
+  units.
+- A carton that goes "back where it was" goes exactly there. The cartons that a line names are those
+  at the exact place.
+- A report that's read back from JSON has only the exact places, so its wording rounds none.
 
 ## Rules for the steps of a restack
 - Steps are given only on request, and only for a plan that fails and has no single move.
