@@ -10,6 +10,7 @@ import ./src/laws { can_be_judged, is_balanced, is_well_placed }
 import ./src/moves { held_up_by, is_fix, without }
 import ./src/plan
 import ./src/restack { find_restack }
+import ./src/rounding { rounded_fix }
 import ./src/search { find_fix }
 import ./src/steps { Steps, is_restack }
 
@@ -58,7 +59,17 @@ pub data Report {
 }
 
 // A move, with the cartons that a picker finds its two ends by. `onto` is empty for the deck.
-pub data Fix { move: Move, from_under: List<Text>, onto: List<Text>, under: List<Text> }
+pub data Fix {
+  move: Move,
+  from_under: List<Text>,
+  onto: List<Text>,
+  under: List<Text>,
+  // The same move, with each distance that can safely be rounded on a whole centimeter.
+  rounded: Move? = none,
+}
+
+// The move as the picker is told it.
+pub fn Fix.told(self) -> Move { @rounded else @move }
 
 // Steps after which the pallet passes. All the taking off comes first.
 pub data Restack {
@@ -80,6 +91,7 @@ pub data Share { carton: Text, grams: Int }
 
 // The skipped fields are only there for the wording.
 pub Report is Json { skip looked_for_steps }
+pub Fix is Json { skip rounded }
 pub Restack is Json { skip returned }
 
 pub fn check(plan: Plan, rules: Rules, with_steps: Bool = false) -> Report fails Invalid {
@@ -191,7 +203,7 @@ pub fn check(plan: Plan, rules: Rules, with_steps: Bool = false) -> Report fails
   Report {
     verdict: if passes { :pass } else { :restack },
     faults: judgment.faults,
-    fix: move.map(found => with_landmarks(found, judgment, judge(found.applied_to(plan), rules))),
+    fix: move.map(found => fix_by(found, judgment, plan, rules)),
     looked_for_steps,
     restack: steps.map(found => restack_by(found, plan, rules)),
     pallet_load_g: judgment.loads.on_pallet,
@@ -199,12 +211,14 @@ pub fn check(plan: Plan, rules: Rules, with_steps: Bool = false) -> Report fails
   }
 }
 
-fn with_landmarks(move: Move, before: Judgment, after: Judgment) -> Fix {
+fn fix_by(move: Move, before: Judgment, plan: Plan, rules: Rules) -> Fix {
+  after = judge(move.applied_to(plan), rules)
   Fix {
     move,
     from_under: held_up_by(move.carton, before),
     onto: floors_of(move.carton, after),
     under: held_up_by(move.carton, after),
+    rounded: rounded_fix(move, plan, rules),
   }
 }
 

@@ -1,6 +1,7 @@
 // Puts a report into short lines for a picker.
 pub module
 
+import ./src/rounding { mm_per_cm }
 import ./stack_check { CartonLoad, Fault, Fix, Report, Restack }
 
 // The first line is the verdict. A restack has one more for each fault, and then the fix, or the
@@ -54,7 +55,7 @@ fn describe_restack(restack: Restack, given_g: Int) -> List<Text> {
 }
 
 fn describe_move(fix: Fix) -> Text {
-  move = fix.move
+  move = fix.told()
   var text = copy move.carton
   if not fix.from_under.is_empty() { text.add(" from under {listed(fix.from_under)}") }
   text.add(if fix.onto.is_empty() { " onto the deck" } else { " onto {listed(fix.onto)}" })
@@ -63,9 +64,11 @@ fn describe_move(fix: Fix) -> Text {
   "{text}, {from_edge(move.x_mm, "left")} and {from_edge(move.y_mm, "front")} of the pallet."
 }
 
+// Nothing is rounded here, since only `check` knows where that's safe.
 fn from_edge(mm: Int, side: Str) -> Text {
   if mm == 0 { return "flush with the {side} edge" }
-  if mm > 0 { "{mm} mm in from the {side} edge" } else { "{-mm} mm past the {side} edge" }
+  distance = if mm % mm_per_cm == 0 { "{mm.abs() / mm_per_cm} cm" } else { "{mm.abs()} mm" }
+  "{distance} {if mm > 0 { "in from" } else { "past" }} the {side} edge"
 }
 
 fn describe_fault(fault: Fault) -> Text {

@@ -1,5 +1,5 @@
 import ./src/plan { Carton, KeepApart, NeverAbove, Plan, Rules }
-import ./src/samples { carton, lax_rules, plan_of }
+import ./src/samples { carton, lax_rules, plan_of, snug_rules }
 import ./stack_check { check }
 
 expect kg(0) == "0 kg" and kg(10_000) == "10 kg" and kg(1500) == "1.5 kg" and kg(7) == "0.007 kg"
@@ -49,8 +49,9 @@ test "a fix says which carton goes where" {
   expect last_line(plan_of([carton("a", -20, 0, 0, depth: 200)], 200, 400))
     == "Fix: move a onto the deck, turned a quarter turn, flush with the left edge and flush with the front edge of the pallet."
 
+  // At 1 cm from the front it would overhang the back by 5 mm, which is allowed.
   expect last_line(plan_of([carton("a", -20, 5, 0, width: 420, depth: 300)], 400, 305))
-    == "Fix: move a onto the deck, 10 mm past the left edge and 5 mm in from the front edge of the pallet."
+    == "Fix: move a onto the deck, 1 cm past the left edge and 1 cm in from the front edge of the pallet."
 }
 
 test "a fix says which cartons the moved one is under" {
@@ -62,7 +63,7 @@ test "a fix says which cartons the moved one is under" {
   ]
 
   expect last_line(plan_of(cartons, 1200, 400))
-    == "Fix: move cereal from under bridge onto the deck, 1000 mm in from the left edge and flush with the front edge of the pallet."
+    == "Fix: move cereal from under bridge onto the deck, 100 cm in from the left edge and flush with the front edge of the pallet."
 
   shelf = [
     carton("post", 0, 0, 0),
@@ -71,10 +72,17 @@ test "a fix says which cartons the moved one is under" {
     carton("spare", 800, 0, 0),
   ]
   expect last_line(plan_of(shelf, 1200, 400))
-    .starts_with("Fix: move spare onto the deck, under shelf, 570 mm")
+    .starts_with("Fix: move spare onto the deck, under shelf, 57 cm")
 }
 
 test "a restack with no fix says so" {
   expect last_line(plan_of([carton("a", -20, 0, 0), carton("b", 820, 0, 0)]))
     == "No single move was found that fixes this. Rebuild around the cartons named above."
+}
+
+test "a distance that can't safely be rounded is given in millimeters" {
+  // At 21 cm from the left it would still overhang.
+  plan = plan_of([carton("a", 300, 33, 0, width: 395, depth: 395)], 600, 600)
+  expect instructions(check(plan, snug_rules())).last()
+    == "Fix: move a onto the deck, 205 mm in from the left edge and 3 cm in from the front edge of the pallet."
 }

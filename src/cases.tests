@@ -1,4 +1,4 @@
-// The cases from the ticket for a restack's steps.
+// The cases from the tickets for a restack's steps, and for places in centimeters.
 import ./plan { KeepApart, NeverAbove, Plan, Rules }
 import ./samples { carton, plan_of, snug_rules }
 import ../stack_check { check }
@@ -68,7 +68,7 @@ test "cartons go back lowest first, and not in the order that they came off" {
     Steps:
     1. Take off towels.
     2. Take off bleach.
-    3. Put towels onto pasta, 400 mm in from the left edge and flush with the front edge of the pallet.
+    3. Put towels onto pasta, 40 cm in from the left edge and flush with the front edge of the pallet.
     4. Put bleach onto soap, flush with the left edge and flush with the front edge of the pallet.
     Then it passes: 4 cartons, 34 kg.
     """
@@ -175,5 +175,91 @@ test "a single move is still given as one" {
     RESTACK: 3 cartons, 24.1 kg
     - cereal is crushed under tomatoes: it carries 9.6 kg, limit 6 kg.
     Fix: move tomatoes onto beans, flush with the left edge and flush with the front edge of the pallet.
+    """
+}
+
+test "a distance is rounded up to the nearest centimeter" {
+  rules = Rules { ..snug_rules(75), max_off_center_mm: 400 }
+  cartons = [
+    carton("cereal", 0, 0, 0, 300, 300, 300, weight: 2500, max_load: 6000),
+    carton("tomatoes", 0, 0, 300, 300, 300, 150, weight: 9600, max_load: 80000),
+    carton("beans", 347, 0, 0, 400, 300, 200, weight: 12000, max_load: 90000),
+  ]
+
+  expect told(plan_of(cartons, 750, 300), rules) == """
+    RESTACK: 3 cartons, 24.1 kg
+    - cereal is crushed under tomatoes: it carries 9.6 kg, limit 6 kg.
+    Fix: move tomatoes onto beans, 35 cm in from the left edge and flush with the front edge of the pallet.
+    """
+}
+
+test "a distance is rounded down to the nearest centimeter" {
+  rules = Rules { ..snug_rules(75), max_off_center_mm: 400 }
+  cartons = [
+    carton("cereal", 650, 0, 0, 300, 300, 300, weight: 2500, max_load: 6000),
+    carton("tomatoes", 650, 0, 300, 300, 300, 150, weight: 9600, max_load: 80000),
+    carton("beans", 0, 0, 0, 643, 300, 200, weight: 12000, max_load: 90000),
+  ]
+
+  expect told(plan_of(cartons, 950, 300), rules) == """
+    RESTACK: 3 cartons, 24.1 kg
+    - cereal is crushed under tomatoes: it carries 9.6 kg, limit 6 kg.
+    Fix: move tomatoes onto beans, 34 cm in from the left edge and flush with the front edge of the pallet.
+    """
+}
+
+test "half a centimeter goes up" {
+  rules = Rules { ..snug_rules(75), max_off_center_mm: 400 }
+  cartons = [
+    carton("cereal", 0, 0, 0, 300, 300, 300, weight: 2500, max_load: 6000),
+    carton("tomatoes", 0, 0, 300, 300, 300, 150, weight: 9600, max_load: 80000),
+    carton("beans", 0, 345, 0, 300, 400, 200, weight: 12000, max_load: 90000),
+  ]
+
+  expect told(plan_of(cartons, 300, 750), rules) == """
+    RESTACK: 3 cartons, 24.1 kg
+    - cereal is crushed under tomatoes: it carries 9.6 kg, limit 6 kg.
+    Fix: move tomatoes onto beans, flush with the left edge and 35 cm in from the front edge of the pallet.
+    """
+}
+
+test "a distance that comes to 0 is flush" {
+  rules = Rules { ..snug_rules(75), max_off_center_mm: 400 }
+  cartons = [
+    carton("cereal", 310, 0, 0, 300, 300, 300, weight: 2500, max_load: 6000),
+    carton("tomatoes", 310, 0, 300, 300, 300, 150, weight: 9600, max_load: 80000),
+    carton("beans", 0, 0, 0, 304, 300, 200, weight: 12000, max_load: 90000),
+  ]
+
+  expect told(plan_of(cartons, 610, 300), rules) == """
+    RESTACK: 3 cartons, 24.1 kg
+    - cereal is crushed under tomatoes: it carries 9.6 kg, limit 6 kg.
+    Fix: move tomatoes onto beans, flush with the left edge and flush with the front edge of the pallet.
+    """
+}
+
+test "a distance past an edge is rounded in the same way" {
+  rules = Rules { ..snug_rules(75), max_overhang_mm: 20, max_off_center_mm: 400 }
+  cartons = [
+    carton("cereal", 290, 0, 0, 300, 300, 300, weight: 2500, max_load: 6000),
+    carton("tomatoes", 290, 0, 300, 300, 300, 150, weight: 9600, max_load: 80000),
+    carton("beans", -20, 0, 0, 305, 300, 200, weight: 12000, max_load: 90000),
+  ]
+
+  expect told(plan_of(cartons, 590, 300), rules) == """
+    RESTACK: 3 cartons, 24.1 kg
+    - cereal is crushed under tomatoes: it carries 9.6 kg, limit 6 kg.
+    Fix: move tomatoes onto beans, 2 cm past the left edge and flush with the front edge of the pallet.
+    """
+}
+
+test "a long distance stays in centimeters, and a fault in millimeters" {
+  rules = Rules { ..snug_rules(75), max_off_center_mm: 600 }
+  cartons = [carton("tea", 1125, 250, 0, 100, 200, 100, weight: 800, max_load: 9000)]
+
+  expect told(plan_of(cartons, 1200, 800), rules) == """
+    RESTACK: 1 carton, 0.8 kg
+    - tea overhangs the right edge by 25 mm, limit 0 mm.
+    Fix: move tea onto the deck, 110 cm in from the left edge and 25 cm in from the front edge of the pallet.
     """
 }

@@ -37,7 +37,7 @@ write_plan 16999
 expect_run 1 <<'END'
 RESTACK: 2,160 cartons, 2160 kg
 - c0 is crushed under c120: it carries 17 kg, limit 16.999 kg.
-Fix: move c2040 onto c2041, 100 mm in from the left edge and flush with the front edge of the pallet.
+Fix: move c2040 onto c2041, 10 cm in from the left edge and flush with the front edge of the pallet.
 END
 
 # This is the slow case, since every carton has to be tried.

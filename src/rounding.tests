@@ -1,0 +1,49 @@
+import ./plan { KeepApart }
+import ./samples { carton, move_to, plan_of, snug_rules }
+
+expect [0, 4, 5, 343, 345, 347, 99_995].map(mm => nearest_cm(mm))
+  == [0, 0, 10, 340, 350, 350, 100_000]
+
+expect [-4, -5, -14, -15, -99_995].map(mm => nearest_cm(mm)) == [0, -10, -10, -20, -100_000]
+
+test "a distance stays exact if rounding it would overhang, and the other is still rounded" {
+  plan = plan_of([carton("a", 300, 300, 0, width: 395, depth: 395)], 600, 600)
+  expect rounded_fix(move_to("a", 204, 204, 0), plan, snug_rules()) == move_to("a", 200, 200, 0)
+  expect rounded_fix(move_to("a", 205, 204, 0), plan, snug_rules()) == move_to("a", 205, 200, 0)
+  expect rounded_fix(move_to("a", 204, 205, 0), plan, snug_rules()) == move_to("a", 200, 205, 0)
+  expect rounded_fix(move_to("a", 205, 205, 0), plan, snug_rules()) == move_to("a", 205, 205, 0)
+}
+
+test "a carton isn't sent into its neighbor's space" {
+  plan = plan_of([carton("a", 0, 0, 0, width: 343), carton("b", 900, 0, 0)])
+  expect rounded_fix(move_to("b", 343, 0, 0), plan, snug_rules()) == move_to("b", 343, 0, 0)
+}
+
+test "a carton isn't sent too close to goods that it's kept from" {
+  plan = plan_of([carton("a", 0, 0, 0, width: 343), carton("b", 343, 0, 0, goods: "cleaning")])
+  rules = Rules {
+    ..snug_rules(),
+    keep_apart: [KeepApart { goods: "cleaning", from: "food", min_gap_mm: 50 }],
+  }
+
+  expect rounded_fix(move_to("b", 393, 0, 0), plan, rules) == move_to("b", 393, 0, 0)
+}
+
+test "a prop isn't rounded out from under the carton that needs it" {
+  plan = plan_of([carton("shelf", 347, 0, 200), carton("prop", 800, 0, 0)])
+  exact = move_to("prop", 347, 0, 0)
+  expect rounded_fix(exact, plan, snug_rules(100)) == exact
+  expect rounded_fix(exact, plan, snug_rules(99)) == move_to("prop", 350, 0, 0)
+}
+
+test "a carton isn't rounded off the surface that sets its height" {
+  plan = plan_of([
+    carton("high", 0, 0, 0, width: 348, height: 203),
+    carton("low", 348, 0, 0),
+    carton("a", 900, 0, 0),
+  ])
+
+  rules = Rules { ..snug_rules(), contact_gap_mm: 5 }
+  expect rounded_fix(move_to("a", 347, 0, 203), plan, rules) == move_to("a", 347, 0, 203)
+  expect rounded_fix(move_to("a", 344, 0, 203), plan, rules) == move_to("a", 340, 0, 203)
+}
