@@ -10,7 +10,7 @@ import ./src/laws { can_be_judged, is_balanced, is_well_placed }
 import ./src/moves { held_up_by, is_fix, without }
 import ./src/plan
 import ./src/restack { find_restack }
-import ./src/rounding { rounded_fix }
+import ./src/rounding { rounded_fix, rounded_steps }
 import ./src/search { find_fix }
 import ./src/steps { Steps, is_restack }
 
@@ -232,16 +232,21 @@ fn restack_by(steps: Steps, plan: Plan, rules: Rules) -> Restack {
   claim is_permutation(result.plan.cartons, steps.applied_to(plan).cartons)
 
   after = judge(steps.applied_to(plan), rules)
-  returned = steps.put_back.filter(move => {
-    plan.cartons.any(carton => carton.id == move.carton and move.place(carton) == carton)
-  })
+  returned = steps.put_back
+    .filter(move => {
+      plan.cartons.any(carton => carton.id == move.carton and move.place(carton) == carton)
+    })
+    .map(move => move.carton)
+  told = rounded_steps(steps, returned, plan, rules)
 
   Restack {
     take_off: steps.take_off,
-    put_back: steps.put_back.map(move => {
-      Fix { move, from_under: [], onto: floors_of(move.carton, after), under: [] }
+    put_back: List.filled_by(steps.put_back.size, at => {
+      move = steps.put_back[at]
+      onto = floors_of(move.carton, after)
+      Fix { move, from_under: [], onto, under: [], rounded: told.put_back[at] }
     }),
-    returned: returned.map(move => move.carton),
+    returned,
     left_off: steps.left_off(),
     plan: Plan { pallet: plan.pallet, cartons: after.stack.cartons },
   }

@@ -263,3 +263,22 @@ test "a long distance stays in centimeters, and a fault in millimeters" {
     Fix: move tea onto the deck, 110 cm in from the left edge and 25 cm in from the front edge of the pallet.
     """
 }
+
+test "a step's distance is rounded, and a carton still goes back where it was" {
+  rules = Rules { ..snug_rules(75), max_off_center_mm: 400 }
+  cartons = [
+    carton("beans", 233, 0, 0, 397, 300, 200, weight: 12000, max_load: 90000),
+    carton("rice", 253, 0, 200, 300, 300, 150, weight: 5000, max_load: 40000),
+  ]
+
+  expect told(plan_of(cartons, 600, 300), rules) == """
+    RESTACK: 2 cartons, 17 kg
+    - beans overhangs the right edge by 30 mm, limit 0 mm.
+    Steps:
+    1. Take off rice.
+    2. Take off beans.
+    3. Put beans onto the deck, 20 cm in from the left edge and flush with the front edge of the pallet.
+    4. Put rice back where it was.
+    Then it passes: 2 cartons, 17 kg.
+    """
+}

@@ -1,9 +1,16 @@
 // Rounds the places that a picker is told to whole centimeters, wherever that's safe. A place is
 // often a snug one, and a few millimeters can make a carton overhang or run into its neighbor.
+import ./judging { judge }
 import ./moves { Move, is_fix }
 import ./plan { Offset, Plan, Rules }
+import ./steps { Steps, can_take_next, is_restack }
 
 pub const mm_per_cm = 10
+
+type Edge = left | front
+
+// A distance that isn't a whole centimeter. `at` is a position in the steps' `put_back`.
+data Uneven { at: Size, edge: Edge, mm: Offset }
 
 // Returns the move as the picker is told it.
 pub fn rounded_fix(move: Move, plan: Plan, rules: Rules) -> Move {
@@ -19,6 +26,75 @@ pub fn rounded_fix(move: Move, plan: Plan, rules: Rules) -> Move {
   }
 
   move
+}
+
+// Returns the steps as the picker is told them. The `returned` cartons go back just where they
+// were.
+pub fn rounded_steps(steps: Steps, returned: [Text], plan: Plan, rules: Rules) -> Steps {
+  var uneven = List<Uneven>()
+  for at, move in steps.put_back {
+    if returned.has(move.carton) { continue }
+    uneven.push(Uneven { at, edge: :left, mm: move.x_mm })
+    uneven.push(Uneven { at, edge: :front, mm: move.y_mm })
+  }
+
+  uneven.retain(each => each.mm % mm_per_cm != 0)
+
+  // Following every step for each try would be too slow. So a try is held to how it ends, and to
+  // the steps that have gone wrong before. The exact steps are safe, so that list can't grow
+  // forever.
+  var watched = List<Size>()
+  loop {
+    told = rounded_where(steps, uneven, trial => {
+      ends_well(trial, returned, plan, rules)
+        and watched.all(done => can_take_next(trial, done, plan, rules))
+    })
+
+    if told == steps or is_restack(told, plan, rules) { return told }
+    for done in told.take_off.size..told.count() {
+      if not can_take_next(told, done, plan, rules) { watched.push(done) }
+    }
+  }
+}
+
+// Rounds all that it may. Cartons that are lined up may only be able to shift together, and one may
+// only have room once its neighbor has shifted.
+fn rounded_where(steps: Steps, uneven: [Uneven], is_allowed: fn(Steps) -> Bool) -> Steps {
+  var groups: List<List<Uneven>> = [copy uneven]
+  for _, lined_up in uneven.group_by(each => (each.edge, each.mm)) {
+    if lined_up.size > 1 { groups.push(lined_up) }
+  }
+
+  for each in uneven { groups.push([each]) }
+
+  var told = copy steps
+  loop {
+    before = copy told
+    for group in groups {
+      trial = with_rounded(told, group)
+      if trial != told and is_allowed(trial) { told = trial }
+    }
+
+    if told == before { return told }
+  }
+}
+
+fn with_rounded(take steps: Steps, distances: [Uneven]) -> Steps {
+  for each in distances {
+    match each.edge {
+      :left => steps.put_back[each.at].x_mm = nearest_cm(each.mm)
+      :front => steps.put_back[each.at].y_mm = nearest_cm(each.mm)
+    }
+  }
+
+  steps
+}
+
+fn ends_well(steps: Steps, returned: [Text], plan: Plan, rules: Rules) -> Bool {
+  finished = steps.applied_to(plan)
+  finished.problem(rules) is none
+    and judge(finished, rules).faults.is_empty()
+    and steps.put_back.all(move => returned.has(move.carton) or keeps_height(move, finished))
 }
 
 // The result is still in millimeters. A half goes away from the edge.

@@ -1,4 +1,4 @@
-import ./plan { KeepApart }
+import ./plan { Carton, KeepApart }
 import ./samples { carton, move_to, plan_of, snug_rules }
 
 expect [0, 4, 5, 343, 345, 347, 99_995].map(mm => nearest_cm(mm))
@@ -46,4 +46,53 @@ test "a carton isn't rounded off the surface that sets its height" {
   rules = Rules { ..snug_rules(), contact_gap_mm: 5 }
   expect rounded_fix(move_to("a", 347, 0, 203), plan, rules) == move_to("a", 347, 0, 203)
   expect rounded_fix(move_to("a", 344, 0, 203), plan, rules) == move_to("a", 340, 0, 203)
+}
+
+// Takes every carton off, from the last to the first, and returns how they're told to go back.
+fn told_back(put_back: [Move], plan: Plan, rules: Rules, returned: [Text] = []) -> List<Move> {
+  steps = Steps { take_off: plan.cartons.reversed().map(each => each.id), put_back }
+  expect is_restack(steps, plan, rules)
+  rounded_steps(steps, returned, plan, rules).put_back
+}
+
+test "two steps that could each be rounded alone aren't rounded into each other" {
+  plan = plan_of([carton("a", 0, 0, 0, width: 403), carton("b", 0, 400, 0)])
+  expect told_back([move_to("a", 7, 0, 0), move_to("b", 414, 0, 0)], plan, snug_rules())
+    == [move_to("a", 10, 0, 0), move_to("b", 414, 0, 0)]
+}
+
+// The carton "c" fills the pallet's last 395 mm, so not everything can be rounded.
+fn with_snug_carton(cartons: [Carton]) -> Plan {
+  plan_of(cartons + [carton("c", 0, 400, 0, width: 395)])
+}
+
+test "a carton is rounded once its neighbor has made room" {
+  plan = with_snug_carton([carton("a", 0, 0, 0, width: 299), carton("b", 400, 0, 0)])
+  exact = [move_to("a", 7, 0, 0), move_to("b", 306, 0, 0), move_to("c", 805, 0, 0)]
+  expect told_back(exact, plan, snug_rules())
+    == [move_to("a", 10, 0, 0), move_to("b", 310, 0, 0), move_to("c", 805, 0, 0)]
+}
+
+test "a column that can only shift as one is rounded as one" {
+  plan = with_snug_carton([carton("a", 0, 0, 0), carton("b", 400, 0, 0)])
+  exact = [move_to("a", 347, 0, 0), move_to("c", 805, 3, 0), move_to("b", 347, 0, 200)]
+  expect told_back(exact, plan, snug_rules(100))
+    == [move_to("a", 350, 0, 0), move_to("c", 805, 0, 0), move_to("b", 350, 0, 200)]
+}
+
+test "a floor isn't rounded out from under a carton that goes back where it was" {
+  plan = plan_of([carton("a", 300, 3, 0), carton("b", 347, 3, 200)])
+  exact = [move_to("a", 347, 3, 0), move_to("b", 347, 3, 200)]
+  expect told_back(exact, plan, snug_rules(100), returned: ["b"]) == exact
+}
+
+test "a step isn't rounded if its carton would tip before a later one weighs it down" {
+  plan = plan_of([
+    carton("post", 0, 0, 0, width: 408),
+    carton("tray", 0, 400, 0),
+    carton("cans", 400, 400, 0, width: 100),
+  ])
+  exact = [move_to("post", 0, 0, 0), move_to("tray", 206, 2, 200), move_to("cans", 213, 2, 400)]
+  expect told_back(exact, plan, snug_rules(25))
+    == [move_to("post", 0, 0, 0), move_to("tray", 206, 0, 200), move_to("cans", 210, 0, 400)]
 }

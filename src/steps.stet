@@ -91,7 +91,7 @@ pub fn is_restack(steps: Steps, plan: Plan, rules: Rules) -> Bool {
   finished.problem(rules) is none and judge(finished, rules).faults.is_empty()
 }
 
-fn can_take_next(steps: Steps, done: Size, plan: Plan, rules: Rules) -> Bool {
+pub fn can_take_next(steps: Steps, done: Size, plan: Plan, rules: Rules) -> Bool {
   claim if result and can_be_judged(plan, rules) {
     before = steps.stage(plan, done)
     after = steps.stage(plan, done + 1)
