@@ -63,6 +63,27 @@ test "--json prints the whole report" with scenarios {
   })
 }
 
+test "the JSON report has the exact place in millimeters, and not the rounded one" with scenarios {
+  with_tool(() => {
+    write_file(
+      "loose",
+      `{"goods": ["food"], "min_support_percent": 75, "max_overhang_mm": 0, "max_off_center_mm": 600}`,
+    )
+    plan = `{"pallet": {"width_mm": 1200, "depth_mm": 800}, "cartons": [{"id": "tea", `
+      + `"goods": "food", "x_mm": 1125, "y_mm": 250, "z_mm": 0, "width_mm": 100, "depth_mm": 200, `
+      + `"height_mm": 100, "weight_g": 800, "max_load_g": 9000}]}`
+    y_mm = each(250, 253)
+    run = run_command("--rules loose --json -", input: plan.replace("250", "{y_mm}"))
+    expect run.exit_code == 1
+    expect json.encode(json.parse(run.stdout).root().tree())
+      == `{"verdict":"restack","faults":[{"fault":"overhang","carton":"tea","side":"right",`
+        + `"overhang_mm":25,"max_overhang_mm":0}],"fix":{"move":{"carton":"tea","x_mm":1100,"y_mm":`
+        + "{y_mm}"
+        + `,"z_mm":0,"is_turned":false},"from_under":[],"onto":[],"under":[]},"pallet_load_g":800,`
+        + `"cartons":[{"carton":"tea","load_g":0,"max_load_g":9000,"rests_on":[]}]}`
+  })
+}
+
 test "--steps changes the answer only for a plan that fails and has no single move" with scenarios {
   with_tool(() => {
     args = "--rules rules {each("sound", "crushed")} {each("--loads", "--json")}"

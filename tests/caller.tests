@@ -1,6 +1,6 @@
 // Uses the library as another program would: by its name, and so with only what it makes public.
 import json
-import stack_check { Carton, Move, NeverAbove, Pallet, Plan, Rules, check }
+import stack_check { Carton, Move, NeverAbove, Pallet, Plan, Report, Rules, check }
 import stack_check/wording { instructions }
 
 fn carton(id: Str, z_mm: Int, max_load_g: Int) -> Carton {
@@ -47,4 +47,12 @@ test "a caller reads a plan and rules from JSON, and is told why a plan is refus
   sound = json.decode_strict<Plan>(json.encode(plan_of([carton("cans", 0, 0)])))
   expect check(sound, json.decode_strict<Rules>(json.encode(rules()))).verdict == :pass
   expect check(plan_of(sound.cartons + sound.cartons), rules()) fails :repeated_id("cans")
+}
+
+test "a caller gets centimeters, but a report that's read back from JSON isn't rounded" {
+  report = check(plan_of([Carton { ..carton("cans", 0, 0), x_mm: 247, y_mm: 20 }]), rules())
+  line = "Fix: move cans onto the deck, 25 cm in from the left edge and flush with the front edge of the pallet."
+  expect instructions(report).last() == line
+  expect instructions(json.decode_strict<Report>(json.encode(report))).last()
+    == line.replace("25 cm", "247 mm")
 }
