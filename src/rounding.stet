@@ -3,7 +3,7 @@
 import ./judging { judge }
 import ./moves { Move, is_fix }
 import ./plan { Offset, Plan, Rules }
-import ./steps { Steps, can_take_next, is_restack }
+import ./steps { Steps, can_take_next }
 
 pub const mm_per_cm = 10
 
@@ -41,25 +41,41 @@ pub fn rounded_steps(steps: Steps, returned: [Text], plan: Plan, rules: Rules) -
   uneven.retain(each => each.mm % mm_per_cm != 0)
 
   // Following every step for each try would be too slow. So a try is held to how it ends, and to
-  // the steps that have gone wrong before. The exact steps are safe, so that list can't grow
-  // forever.
+  // the steps that have gone wrong before. Each round watches more steps, so the rounds come to an
+  // end.
   var watched = List<Size>()
   loop {
-    told = rounded_where(steps, uneven, trial => {
+    told = rounded_where(steps, uneven, plan, trial => {
       ends_well(trial, returned, plan, rules)
         and watched.all(done => can_take_next(trial, done, plan, rules))
     })
 
-    if told == steps or is_restack(told, plan, rules) { return told }
-    for done in told.take_off.size..told.count() {
-      if not can_take_next(told, done, plan, rules) { watched.push(done) }
-    }
+    if told == steps { return told }
+
+    unsafe = unsafe_put_backs(told, plan, rules)
+    if unsafe.is_empty() { return told }
+    watched.append(unsafe)
   }
+}
+
+// Returns how many steps come before each. Rounding changes none of the taking off.
+fn unsafe_put_backs(steps: Steps, plan: Plan, rules: Rules) -> List<Size> {
+  var unsafe = List<Size>()
+  for done in steps.take_off.size..steps.count() {
+    if not can_take_next(steps, done, plan, rules) { unsafe.push(done) }
+  }
+
+  unsafe
 }
 
 // Rounds all that it may. Cartons that are lined up may only be able to shift together, and one may
 // only have room once its neighbor has shifted.
-fn rounded_where(steps: Steps, uneven: [Uneven], is_allowed: fn(Steps) -> Bool) -> Steps {
+fn rounded_where(
+  steps: Steps,
+  uneven: [Uneven],
+  plan: Plan,
+  is_allowed: fn(Steps) -> Bool,
+) -> Steps {
   var groups: List<List<Uneven>> = [copy uneven]
   for _, lined_up in uneven.group_by(each => (each.edge, each.mm)) {
     if lined_up.size > 1 { groups.push(lined_up) }
@@ -67,12 +83,18 @@ fn rounded_where(steps: Steps, uneven: [Uneven], is_allowed: fn(Steps) -> Bool) 
 
   for each in uneven { groups.push([each]) }
 
-  var told = copy steps
+  var told = copy steps, finished = steps.applied_to(plan)
   loop {
     before = copy told
     for group in groups {
       trial = with_rounded(told, group)
-      if trial != told and is_allowed(trial) { told = trial }
+      if trial == told { continue }
+
+      // This is a quick way to rule out most of those that would fail.
+      if group is [only] and collides(trial.put_back[only.at], plan, finished) { continue }
+      if not is_allowed(trial) { continue }
+      told = trial
+      finished = told.applied_to(plan)
     }
 
     if told == before { return told }
@@ -88,6 +110,13 @@ fn with_rounded(take steps: Steps, distances: [Uneven]) -> Steps {
   }
 
   steps
+}
+
+fn collides(move: Move, given: Plan, finished: Plan) -> Bool {
+  carton = given.cartons.first_where(each => each.id == move.carton)
+    else panic("a move names one of the plan's cartons")
+  block = move.place(carton).block()
+  finished.cartons.any(other => other.block().overlaps(block) and other.id != move.carton)
 }
 
 fn ends_well(steps: Steps, returned: [Text], plan: Plan, rules: Rules) -> Bool {

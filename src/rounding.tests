@@ -1,5 +1,6 @@
 import ./plan { Carton, KeepApart }
 import ./samples { carton, move_to, plan_of, snug_rules }
+import ./steps { is_restack }
 
 expect [0, 4, 5, 343, 345, 347, 99_995].map(mm => nearest_cm(mm))
   == [0, 0, 10, 340, 350, 350, 100_000]
