@@ -10,7 +10,7 @@ import ./src/laws { can_be_judged, is_balanced, is_well_placed }
 import ./src/moves { held_up_by, is_fix, without }
 import ./src/plan
 import ./src/restack { find_restack }
-import ./src/rounding { rounded_fix, rounded_steps }
+import ./src/rounding { rounded_fix, rounded_steps, unsafe_put_backs }
 import ./src/search { find_fix }
 import ./src/steps { Steps, is_restack }
 
@@ -156,6 +156,19 @@ pub fn check(plan: Plan, rules: Rules, with_steps: Bool = false) -> Report fails
       and every carton in after.cartons { is_well_placed(carton, after, rules) }
   }
 
+  // The move that the picker is told is of the same carton, and has been checked in full too.
+  claim if succeeds and result.fix is some(fix) {
+    told = fix.told()
+    told == Move { ..fix.move, x_mm: told.x_mm, y_mm: told.y_mm } and is_fix(told, plan, rules)
+  }
+
+  // So it too leaves no carton unsupported, and the plan then has no faults.
+  claim if succeeds and result.fix is some(fix) {
+    after = fix.told().applied_to(plan)
+    judge(after, rules).faults.is_empty()
+      and every carton in after.cartons { is_well_placed(carton, after, rules) }
+  }
+
   // Steps are looked for exactly if they're asked for, and there's no other way to a pass.
   claim if succeeds {
     result.looked_for_steps == (with_steps and result.verdict is :restack and result.fix is none)
@@ -192,6 +205,19 @@ pub fn check(plan: Plan, rules: Rules, with_steps: Bool = false) -> Report fails
       and is_stage(steps.applied_to(plan), plan, steps.take_off, steps.put_back)
   }
 
+  // If I put the cartons back where I'm told, the pallet passes too.
+  claim if succeeds and result.restack is some(restack) {
+    finished = restack.told_steps().applied_to(plan)
+    can_be_judged(finished, rules) and judge(finished, rules).faults.is_empty()
+  }
+
+  // If rounding changed the steps, each carton's going back has been checked again. That check
+  // claims that it harms no carton, and doesn't have me reach under another.
+  claim if succeeds and result.restack is some(restack) {
+    told = restack.told_steps()
+    told == restack.steps() or unsafe_put_backs(told, plan, rules).is_empty()
+  }
+
   if plan.problem(rules) is some(problem) { fail problem }
 
   judgment = judge(plan, rules)
@@ -205,7 +231,7 @@ pub fn check(plan: Plan, rules: Rules, with_steps: Bool = false) -> Report fails
     faults: judgment.faults,
     fix: move.map(found => fix_by(found, judgment, plan, rules)),
     looked_for_steps,
-    restack: steps.map(found => restack_by(found, plan, rules)),
+    restack: steps.map(found => restack_by(found, rounded_steps(found, plan, rules), plan, rules)),
     pallet_load_g: judgment.loads.on_pallet,
     cartons: List.filled_by(judgment.stack.cartons.size, at => carton_load(judgment, at)),
   }
@@ -226,19 +252,18 @@ fn Restack.steps(self) -> Steps {
   Steps { take_off: @take_off, put_back: @put_back.map(fix => fix.move) }
 }
 
-fn restack_by(steps: Steps, plan: Plan, rules: Rules) -> Restack {
+fn Restack.told_steps(self) -> Steps {
+  Steps { take_off: @take_off, put_back: @put_back.map(fix => fix.told()) }
+}
+
+fn restack_by(steps: Steps, told: Steps, plan: Plan, rules: Rules) -> Restack {
+  proved require told.take_off == steps.take_off and told.put_back.size == steps.put_back.size
   claim result.steps() == steps and result.left_off == steps.left_off()
+  claim result.told_steps() == told
   claim result.plan.pallet == plan.pallet
   claim is_permutation(result.plan.cartons, steps.applied_to(plan).cartons)
 
   after = judge(steps.applied_to(plan), rules)
-  returned = steps.put_back
-    .filter(move => {
-      plan.cartons.any(carton => carton.id == move.carton and move.place(carton) == carton)
-    })
-    .map(move => move.carton)
-  told = rounded_steps(steps, returned, plan, rules)
-
   Restack {
     take_off: steps.take_off,
     put_back: List.filled_by(steps.put_back.size, at => {
@@ -246,7 +271,7 @@ fn restack_by(steps: Steps, plan: Plan, rules: Rules) -> Restack {
       onto = floors_of(move.carton, after)
       Fix { move, from_under: [], onto, under: [], rounded: told.put_back[at] }
     }),
-    returned,
+    returned: steps.returned(plan),
     left_off: steps.left_off(),
     plan: Plan { pallet: plan.pallet, cartons: after.stack.cartons },
   }

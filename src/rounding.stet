@@ -1,6 +1,8 @@
 // Rounds the places that a picker is told to whole centimeters, wherever that's safe. A place is
 // often a snug one, and a few millimeters can make a carton overhang or run into its neighbor.
+import ./following { harms_none }
 import ./judging { judge }
+import ./laws { can_be_judged }
 import ./moves { Move, is_fix }
 import ./plan { Offset, Plan, Rules }
 import ./steps { Steps, can_take_next }
@@ -14,6 +16,9 @@ data Uneven { at: Size, edge: Edge, mm: Offset }
 
 // Returns the move as the picker is told it.
 pub fn rounded_fix(move: Move, plan: Plan, rules: Rules) -> Move {
+  claim result == move or is_fix(result, plan, rules)
+  claim result == Move { ..move, x_mm: result.x_mm, y_mm: result.y_mm }
+
   tries = [
     Move { ..move, x_mm: nearest_cm(move.x_mm), y_mm: nearest_cm(move.y_mm) },
     Move { ..move, x_mm: nearest_cm(move.x_mm) },
@@ -28,9 +33,17 @@ pub fn rounded_fix(move: Move, plan: Plan, rules: Rules) -> Move {
   move
 }
 
-// Returns the steps as the picker is told them. The `returned` cartons go back just where they
-// were.
-pub fn rounded_steps(steps: Steps, returned: [Text], plan: Plan, rules: Rules) -> Steps {
+// Returns the steps as the picker is told them. A carton that goes back where it was isn't shifted.
+pub fn rounded_steps(steps: Steps, plan: Plan, rules: Rules) -> Steps {
+  claim result.take_off == steps.take_off and result.put_back.size == steps.put_back.size
+  claim if result != steps {
+    finished = result.applied_to(plan)
+    can_be_judged(finished, rules) and judge(finished, rules).faults.is_empty()
+  }
+
+  claim result == steps or unsafe_put_backs(result, plan, rules).is_empty()
+
+  returned = steps.returned(plan)
   var uneven = List<Uneven>()
   for at, move in steps.put_back {
     if returned.has(move.carton) { continue }
@@ -59,7 +72,16 @@ pub fn rounded_steps(steps: Steps, returned: [Text], plan: Plan, rules: Rules) -
 }
 
 // Returns how many steps come before each. Rounding changes none of the taking off.
-fn unsafe_put_backs(steps: Steps, plan: Plan, rules: Rules) -> List<Size> {
+pub fn unsafe_put_backs(steps: Steps, plan: Plan, rules: Rules) -> List<Size> {
+  claim if result.is_empty() and can_be_judged(plan, rules) {
+    every done in steps.take_off.size..steps.count() {
+      before = steps.stage(plan, done)
+      after = steps.stage(plan, done + 1)
+      steps.is_in_reach(done, before, after)
+        and harms_none(before, after, rules, judge(before, rules), judge(after, rules))
+    }
+  }
+
   var unsafe = List<Size>()
   for done in steps.take_off.size..steps.count() {
     if not can_take_next(steps, done, plan, rules) { unsafe.push(done) }
@@ -76,6 +98,9 @@ fn rounded_where(
   plan: Plan,
   is_allowed: fn(Steps) -> Bool,
 ) -> Steps {
+  claim result.take_off == steps.take_off and result.put_back.size == steps.put_back.size
+  claim result == steps or is_allowed(result)
+
   var groups: List<List<Uneven>> = [copy uneven]
   for _, lined_up in uneven.group_by(each => (each.edge, each.mm)) {
     if lined_up.size > 1 { groups.push(lined_up) }

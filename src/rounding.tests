@@ -50,10 +50,10 @@ test "a carton isn't rounded off the surface that sets its height" {
 }
 
 // Takes every carton off, from the last to the first, and returns how they're told to go back.
-fn told_back(put_back: [Move], plan: Plan, rules: Rules, returned: [Text] = []) -> List<Move> {
+fn told_back(put_back: [Move], plan: Plan, rules: Rules) -> List<Move> {
   steps = Steps { take_off: plan.cartons.reversed().map(each => each.id), put_back }
   expect is_restack(steps, plan, rules)
-  rounded_steps(steps, returned, plan, rules).put_back
+  rounded_steps(steps, plan, rules).put_back
 }
 
 test "two steps that could each be rounded alone aren't rounded into each other" {
@@ -84,7 +84,7 @@ test "a column that can only shift as one is rounded as one" {
 test "a floor isn't rounded out from under a carton that goes back where it was" {
   plan = plan_of([carton("a", 300, 3, 0), carton("b", 347, 3, 200)])
   exact = [move_to("a", 347, 3, 0), move_to("b", 347, 3, 200)]
-  expect told_back(exact, plan, snug_rules(100), returned: ["b"]) == exact
+  expect told_back(exact, plan, snug_rules(100)) == exact
 }
 
 test "a step isn't rounded if its carton would tip before a later one weighs it down" {

@@ -48,6 +48,15 @@ pub fn Steps.left_off(self) -> List<Text> {
   @take_off.filter(id => not @put_back.any(move => move.carton == id))
 }
 
+// The cartons that go back just where they were.
+pub fn Steps.returned(self, plan: Plan) -> List<Text> {
+  @put_back
+    .filter(move => {
+      plan.cartons.any(carton => carton.id == move.carton and move.place(carton) == carton)
+    })
+    .map(move => move.carton)
+}
+
 // The cartons that have come off once this many steps are done, and the moves that have been made.
 pub spec fn Steps.off_by(self, done: Int) -> [Text] { @take_off[..done.clamp(0, @take_off.size)] }
 
