@@ -61,8 +61,7 @@
 
 ## Rules for a carton's new place
 - In the `Fix:` line and in steps, a distance from the pallet's edge is given to the nearest whole
-  centimeter, however long it is. A half goes away from the edge, so 15 mm past it is "2 cm past".
-  One that comes to 0 is "flush with" the edge.
+  centimeter, however long it is. A half goes away from the edge, on either side of it.
 - Rules 3, 4, 9 and 10 hold of the places as they're worded, as well as of the report's exact ones.
   So a distance stays exact, in millimeters, if rounding it would break one of them, or would put
   the carton in another's space, out of reach, or off the surface that sets its height.

@@ -41,6 +41,23 @@ With `--json`, the report then has a `restack`. It holds `take_off` (ids, in ord
 order, each like `fix`), `left_off` (ids) and `plan`, the finished pallet, which can be read back
 in.
 
+## Units
+| Where | Lengths are in |
+|-|-|
+| The plan, the rules, the lines that name faults, and the JSON report | millimeters |
+| A carton's new place, in the `Fix:` line and in the steps of a restack | whole centimeters |
+
+A place is rounded to the nearest centimeter, and a half goes up. So 345 mm is "35 cm in from" an
+edge, 15 mm beyond it is "2 cm past", and 4 mm is "flush with". The JSON report has the exact place.
+
+**A distance stays in millimeters if the rounded one wouldn't work,** as when the carton would then
+overhang, run into its neighbor or lose its support. This 395 mm carton just fits a 600 mm pallet:
+
+    Fix: move a onto the deck, 205 mm in from the left edge and 3 cm in from the front edge of the pallet.
+
+On generated pallets of 8 to 100 cartons with uneven sizes, that was 10 to 20% or so of the
+distances. It's most of them where uneven cartons are packed with no room between them.
+
 ## Plans and rules
 Both are JSON, in whole millimeters (up to 100 m) and grams (up to 1,000 t). See examples/.
 
@@ -64,7 +81,8 @@ left corner of the deck.
 Add it to a Stet program with `stet add THIS_FOLDER warehouse/stack_check`. Its `check` takes a
 `Plan` and `Rules`, and returns a `Report`. It fails with `Invalid` for a plan that can't exist,
 such as one with two cartons in the same space. `check(plan, rules, with_steps: true)` does what
-`--steps` does.
+`--steps` does. `instructions` words a report as the command does. A `Fix` has the exact `move`, and
+its `told()` is the move that those words give.
 
     import warehouse/stack_check { Plan, Rules, check }
     import warehouse/stack_check/wording { instructions }
@@ -119,7 +137,18 @@ before they're given. That check is proved to mean all of this:
 - Each carton ends on the pallet or in `left_off`, once. One that no step names is as it was, and
   one that goes back differs only in its place and a quarter turn.
 
+**Rounded places.** These hold because what's rounded is checked again on every call. They're about
+the places that the wording is given, and not about its words.
+- The move that the picker is told differs from the exact one only in its two distances, and all
+  that's said above of a suggested move holds of it too.
+- If the cartons of a restack go back where the picker is told, the pallet has no faults. Each is
+  put down in free space with nothing above it, and makes no carton newly crushed, unsupported or
+  tipping.
+
 ## What's only tested
+- That a place is rounded to the nearest centimeter wherever that works, that a rounded carton keeps
+  its height, and that rounding a step changes only its two distances. On random pallets of uneven
+  sizes, the printed lines are read back and followed.
 - The rest of the rules for steps: that they're found, their order, that no carton is left off that
   one more step could add, that none is handled for nothing, and which are said to go back where
   they were. On random pallets, the steps are followed one by one and compared with trying every
@@ -177,3 +206,6 @@ its load to the gram, and 2 minutes with a tipping carton under half of the stac
 
 With `--steps`, the slowest of about 200 awkward pallets of 100 cartons took 5 s. On 2,160 cartons
 it took from 9 s, for one crushed carton, to 86 s and 830 MB, with half of them to leave off.
+
+Rounding the steps adds under 0.1 s on average for 100 cartons. On 2,160 cartons of 97 mm, it took a
+restack of 4,000 steps from 94 s to 186 s.
