@@ -92,16 +92,28 @@ its `told()` is the move that those words give.
     }
 
 ## What's proved
-These hold of every call of `check` that returns, and its claims are in stack_check.stet. Their
-terms are defined apart from the code, mostly in src/laws.stet, equilibrium.stet, blame.stet,
-handling.stet and following.stet. The proofs start at a `Plan` and end at the `Report`.
+These hold of every answer from `check`. Its claims are in stack_check.stet, and their terms are
+defined apart from the code, mostly in src/laws.stet, equilibrium.stet, blame.stet, handling.stet
+and following.stet.
+
+They all share these limits:
+- **They're about the `Report`, and not the printed words.** The wording is only tested, and so is
+  the choice of which cartons a line names after "onto" or says go back where they were.
+- **"Crushed" goes by loads that are divided by contact area.** A bridge is a carton that rests on
+  several others. If its load is lopsided, it really puts more on the nearer one, so a plan can pass
+  with a carton that would be crushed.
+- **"Tipping" goes by one way of dividing each bridge's load.** That way is proved to press only
+  down and only on the bridge's contacts, but not to be the best. So a stack with bridges may be
+  named as tipping though it could stand.
+- **A carton "rests on" any surface within `contact_gap_mm` below it.** That surface counts as
+  support, and takes its full share of the load.
 
 **Loads**
 - The weight reaching the pallet equals the cartons' total weight, to the gram.
 - A carton passes its weight and all of its load to exactly the cartons that it rests on, or from
   mid-air, those that it would land on. Each share is within a gram of its proportion by contact
-  area. A carton's load is all that it's passed. Crushing is judged on that, though a lopsided
-  bridge really puts more on its nearer post (see NOTES.md).
+  area.
+- A carton is judged for crushing on all the weight that's passed to it.
 - The report's table lists every carton, with those same loads and shares.
 
 **The verdict**
@@ -110,15 +122,12 @@ handling.stet and following.stet. The proofs start at a `Plan` and end at the `R
 - Every carton that's crushed, unsupported or tipping is named.
 - In a plan that passes, every carton is supported, within the limits on overhang and height, and
   clear of the goods that it must be kept from, and the load's center of weight is within its limit.
-- A plan that passes can stand still under its own weight. That is, the cartons can press down on
-  each other, where they touch, so that each one's weight and load are exactly balanced, with their
-  center strictly inside its support. That the presses add up is checked on every call, and a carton
-  whose presses don't is named as tipping.
+- A plan that passes can stand still under its own weight, if no carton gives way. Each carton's
+  weight and load are centered inside its support, and the forces under it balance them exactly.
+  That balance is checked on every call, and a carton that fails the check is named as tipping.
 - No fault is made up: each names a carton that breaks that rule, or a load that's off center toward
-  that side. For tipping, that's proved in full only where neither the carton nor one above it
-  bridges several others, and nothing above it is falling. A bridge could divide its load in many
-  ways. The one that's chosen is proved to press only down and only on its contacts, but not to be
-  the best, so a stack with bridges may be named though it could stand.
+  that side. A carton that's named as tipping is proved to really tip only if neither it nor one
+  above it is a bridge, and nothing above it is falling.
 
 **A suggested move.** These hold because each move is checked in full on every call, before it's
 suggested. That check is proved to mean all of this:
@@ -137,18 +146,20 @@ before they're given. That check is proved to mean all of this:
 - Each carton ends on the pallet or in `left_off`, once. One that no step names is as it was, and
   one that goes back differs only in its place and a quarter turn.
 
-**Rounded places.** These hold because what's rounded is checked again on every call. They're about
-the places that the wording is given, and not about its words.
-- The move that the picker is told differs from the exact one only in its two distances, and all
+**Places rounded to centimeters.** These hold because a rounded move or step is checked again on
+every call.
+- A rounded move differs from the exact one only in its distances from the left and front edges. All
   that's said above of a suggested move holds of it too.
-- If the cartons of a restack go back where the picker is told, the pallet has no faults. Each is
-  put down in free space with nothing above it, and makes no carton newly crushed, unsupported or
-  tipping.
+- After the rounded steps of a restack, the pallet has no faults. Each carton is put down in free
+  space with nothing above it, and makes no carton newly crushed, unsupported or tipping.
+- It's only tested that the rounded steps put back the same cartons as the exact ones, and change
+  nothing but those two distances. The report's `plan` has the exact places, and the cartons named
+  after "onto" are those under the exact place, so a rounded carton may miss one of them.
 
 ## What's only tested
-- That a place is rounded to the nearest centimeter wherever that works, that a rounded carton keeps
-  its height, and that rounding a step changes only its two distances. On random pallets of uneven
-  sizes, the printed lines are read back and followed.
+- That a place is rounded to the nearest centimeter wherever that works, and that a rounded carton
+  settles at the same height. On random pallets of uneven sizes, the printed lines are read back and
+  followed.
 - The rest of the rules for steps: that they're found, their order, that no carton is left off that
   one more step could add, that none is handled for nothing, and which are said to go back where
   they were. On random pallets, the steps are followed one by one and compared with trying every
