@@ -80,3 +80,78 @@ README.md or NOTES.md allows each of these, but each could hurt a user. The wors
   fractions; names with odd Unicode; a link, a pipe, a folder, the program's own output, a full
   disk.
 - The library was tried only through the command.
+
+## 2027-01-07, a second review, of commit 3133141
+This one looked at layered pallets, at the time that `--steps` takes, and at the library. One new
+bug was found. No verdict, move or step that I saw broke one of the rules that must always hold.
+
+### Bug: with tier sheets and light cartons, `--steps` takes minutes
+The pallet has tiers of 48 cartons in plain columns, each under a sheet that's fully supported. With
+the rules.json above, and this as tiers.py:
+
+    import json, sys
+    count, grams, limit, *weak = map(int, sys.argv[1:])
+    cs = []
+    for n in range(count):
+        tier, k = divmod(n, 49)
+        if k == 48: id, box, g, most = f"sheet{tier}", (0, 0, 150, 1200, 1000, 5), 800, 2000000
+        else: id, box, g, most = f"c{n}", (k // 8 * 200, k % 8 * 125, 0, 200, 125, 150), grams, limit
+        x, y, z, w, d, h = box
+        cs.append(dict(id=id, goods="food", x_mm=x, y_mm=y, z_mm=tier * 155 + z, width_mm=w,
+                       depth_mm=d, height_mm=h, weight_g=g, max_load_g=1000 if n in weak else most))
+    print(json.dumps(dict(pallet=dict(width_mm=1200, depth_mm=1000), cartons=cs)))
+
+run `python3 tiers.py ARGS | tmp/main --rules rules.json --steps -`.
+
+| ARGS | The pallet | It should take | It took | Left off |
+|-|-|-|-|-|
+| `294 500 90000 18` | 500 g cartons, one of them rated 1 kg | seconds | 164 s | 152 of 294 |
+| `294 500 90000 67` | The same, with that one a tier higher | seconds | 231 s* | 103 of 294 |
+| `196 500 90000 18` | The first, with just four tiers | seconds | 91 s* | 54 of 196 |
+| `294 500 1750` | 500 g cartons, all rated 1.75 kg | seconds | 73 s* | 81 of 294 |
+| `100 500 400` | 500 g cartons, all rated 400 g | under 10 s | 16 s | 15 of 100 |
+| `294 1500 90000 18` | For comparison, the first with 1.5 kg cartons | | 2.6 s* | none |
+
+\* Other checks were running on the other cores. That took the first row to 215 s.
+
+NOTES.md says that 100 cartons take under 10 seconds, and README.md gives 9 s for one crushed carton
+among 2,160. The first row has one crushed carton among 294. It isn't the earlier review's bug: no
+carton is short of support, and without `--steps` the first, second and fifth rows take under 0.2 s.
+One generated pallet of 500 cartons with tier sheets hadn't finished after 8 minutes.
+
+The answer that it waits for is poor, too. In the first two rows **no carton need be left off**:
+swap the weak carton with c263, in the top tier. I had each of those steps judged, in the usual
+order. All are safe, and the pallet then passes with all 294. The program leaves the weak carton
+where it is, and sends up to half of the order to another pallet.
+
+### For the owner to decide
+These are allowed by README.md or NOTES.md, or aren't ruled out, and aren't among the nine above.
+
+1. **One fragile carton can cost half of the pallet,** as just shown, with no height limit and no
+   warning. README.md says that the search may miss the best, but its table, which has no tier
+   sheets, shows at most 6.3 of 100 left off on average.
+2. **A step can put a heavy carton on one that's tipping, and leave it tipping.** A 20 kg carton
+   from 50 to 650 mm stands on one from 400 to 700. Step 4 puts another 20 kg on it, from 110 to
+   710, and it stands only after two more. That came up on 3 of 861 random failing pallets, with
+   support rules of 0 to 50%.
+3. **A fix can have the picker pull a loaded carton out of the bottom tier.** For
+   `tiers.py 294 6000 90000 0` it's "move c0 from under sheet0", while c0 carries 30 kg of a
+   1.7 t stack. No limit is set on the load of a carton that's pulled out.
+4. **A second `--rules` silently replaces the first.** Someone who gives the warehouse's rules and
+   then a customer's gets just the second. examples/buried.json, with bleach over food, then passes
+   if the second file is lax.
+
+### What was tried, with no other bug found
+- 1,200 layered pallets of up to 100 cartons and 400 of 200 to 500, with `--steps`: columns and
+  interlocked patterns, with chimneys, tier sheets, missing, short, weak or heavy cartons, and soap,
+  under many settings of each rule. None panicked.
+- Two of those were slow even without `--steps`, much as in README.md's slowest cases: 29 s for 100
+  cartons, where those under a sheet were crushed by a gram or so, and 65 s for 300, where six
+  tipped under a 30% rule.
+- 24 of them that got "No safe steps". Twelve random safe orders for each never emptied the pallet.
+- 5,000 careless pallets, each also mirrored and with its axes swapped. That never changed whether
+  some carton was crushed, unsupported or tipping.
+- The library, from another project, by README.md's `stet add` line and its sample: an empty plan, a
+  refusal, `told()`, the finished plan checked again, and a report read back from JSON.
+- `stet release`, and options that are missing, misspelled, swapped or combined.
+- As before, stages were judged by the program itself, and not by a separate model.
