@@ -1,10 +1,7 @@
 # Notes
 
 ## Open questions
-1. Whole centimeters can clash with rules 3, 4, 9 and 10. A 395 mm carton fits a 600 mm pallet at
-   205 mm, but at "21 cm" it overhangs. The rules win, so just such a distance stays exact, as
-   "205 mm". Would you rather have the picker sent to another place, on a whole centimeter, where
-   there is one? That would change the moves in the JSON report too.
+None.
 
 ## Rules that must always hold
 1. The weight reaching the pallet equals the cartons' total weight, to the gram.
