@@ -151,6 +151,40 @@ test "input that can't be judged gets a reason and no verdict" with scenarios {
   })
 }
 
+test "a second set of rules is refused, and doesn't replace the first" with scenarios {
+  with_tool(() => {
+    write_file(
+      "customer",
+      `{"goods": ["food", "cleaning"], "min_support_percent": 75, "max_overhang_mm": 30, `
+        + `"max_off_center_mm": 150}`,
+    )
+
+    args = each(
+      "--rules rules --rules customer buried",
+      "--rules=customer buried --steps --rules=rules",
+      "--rules rules --rules rules buried",
+    )
+
+    expect run_command(args) == refusal("--rules was given twice (see --help)")
+  })
+}
+
+test "a rule that's written twice in one file is refused" with scenarios {
+  with_tool(() => {
+    write_file("twice", rules.replace(`"never_above"`, `"never_above": [], "never_above"`))
+    expect run_command("--rules twice sound")
+      == refusal("in the rules: \"never_above\": appears twice")
+  })
+}
+
+test "a flag may be repeated, since that drops nothing" with scenarios {
+  with_tool(() => {
+    flag = each("--steps", "--loads", "--json")
+    expect run_command("--rules rules buried {flag} {flag}")
+      == run_command("--rules rules buried {flag}")
+  })
+}
+
 test "lost output doesn't look like a pass" with scenarios {
   with_tool(() => {
     process = start_command("--rules rules sound")
