@@ -18,6 +18,7 @@ None.
 10. No step makes a carton crushed, unsupported or tipping, or has me reach under another carton.
 11. No carton is lost, doubled or altered: each ends on the pallet or in the list of those left off,
     and one that no step names stays where it was.
+12. No rule that I give is silently dropped.
 
 ## Other rules
 - A value that's exactly at a limit passes. But a carton whose center of weight is exactly on the

@@ -18,7 +18,8 @@ Build it with `stet release -o out/stack-check`.
 
 `--loads` also lists what each carton carries and rests on, and `--json` prints the whole report. A
 plan named `-` is read from standard input. The exit code is 0 for pass, 1 for restack, 2 for input
-that can't be read or judged, and 3 if the output was lost.
+that can't be read or judged, and 3 if the output was lost. All the rules go in one file, and a
+second `--rules` is refused.
 
 If a plan fails and has no single move, `--steps` gives the steps of a restack. NOTES.md has their
 rules. The exit code is still 1, and `--loads` still describes the plan as given.

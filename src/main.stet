@@ -44,7 +44,8 @@ fn render(report: Report, options: Options) -> Text {
 }
 
 fn main() -> u8 {
-  options = cli.read<Options>("stack-check") catch e { return cli.report(e) }
+  // A second --rules would otherwise replace the first.
+  options = cli.read<Options>("stack-check", reject_repeats: true) catch e { return cli.report(e) }
   report = check_files(options) catch e {
     return io.report(2, "stack-check: {system.unquoted_line(e.message)}")
   }
