@@ -1,5 +1,6 @@
 // These run the real main on a simulated machine.
 import server/scenarios { CommandResult, run_command, start_command, write_file }
+import ./samples { carton, plan_of }
 
 const rules: Str = embed "../examples/rules.json"
 const sound: Str = embed "../examples/sound.json"
@@ -148,6 +149,37 @@ test "input that can't be judged gets a reason and no verdict" with scenarios {
     write_file("typo", rules.replace("never_above", "never_abov"))
     expect run_command("--rules typo sound")
       == refusal("in the rules: line 9: never_abov isn't allowed here. Did you mean never_above?")
+  })
+}
+
+test "ids that read the same are refused as a repeated id" with scenarios {
+  with_tool(() => {
+    expect run_command("--rules rules -", input: sound.replace(`"soup"`, `"beans "`))
+      == refusal("two cartons have the id beans ")
+  })
+}
+
+test "goods can't dodge a rule by a second spelling that reads the same" with scenarios {
+  with_tool(() => {
+    write_file(
+      "twins",
+      `{"goods": ["food", "soap", "soap "], "min_support_percent": 75, "max_overhang_mm": 0, `
+        + `"max_off_center_mm": 150, "never_above": [{"goods": "soap", "over": "food"}]}`,
+    )
+
+    plan = plan_of([carton("rice", 0, 0, 0), carton("bars", 0, 0, 200, goods: "soap ")], 400, 400)
+    expect run_command("--rules twins -", input: json.encode(plan))
+      == refusal(`the list of goods has "soap" and "soap ", which read the same`)
+  })
+}
+
+test "ids that read differently are accepted, and printed as they were given" with scenarios {
+  with_tool(() => {
+    ids = ["baked beans", "Baked beans", "bakedbeans", "rice ", "cafe", "café"]
+    row = List.filled_by(ids.size, at => carton(ids[at], 200 * at, 0, 0, width: 200))
+    run = run_command("--rules rules --loads -", input: json.encode(plan_of(row, 1200, 400)))
+    expect run.exit_code == 0 and run.stdout.starts_with("PASS: 6 cartons, 6 kg\n")
+    expect ids.all(id => run.stdout.contains("\n{id} carries "))
   })
 }
 
