@@ -19,6 +19,7 @@ None.
 11. No carton is lost, doubled or altered: each ends on the pallet or in the list of those left off,
     and one that no step names stays where it was.
 12. No rule that I give is silently dropped.
+13. No two cartons in an answer have ids that read the same.
 
 ## Other rules
 - A value that's exactly at a limit passes. But a carton whose center of weight is exactly on the
@@ -41,6 +42,8 @@ None.
 - A load that's off center names the carton that pulls it that way the hardest.
 - A plan is refused, with no verdict, if cartons overlap, an id is repeated, a name is blank or
   unprintable, a field is unknown, or a carton is no taller than the contact gap.
+- An invisible character in a name is one that Unicode calls default ignorable. The list of goods may
+  repeat the very same spelling. A carton or a rule has to spell its goods just as that list does.
 - A move has to fix everything, and a swap is two moves.
 - A move keeps a carton upright, and may give it a quarter turn. Both of its places need a straight
   way in, from above or from a side. While it's out, no carton may newly be crushed, unsupported or

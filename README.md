@@ -78,6 +78,11 @@ left corner of the deck.
 | `keep_apart` | Optional. `goods` must be at least `min_gap_mm` away `from` other goods. |
 | `never_above` | Optional. `goods` mustn't be anywhere straight `over` other goods. |
 
+Two ids that read the same are refused as a repeated id, and so are two such spellings in `goods`.
+Names read the same if they differ only in invisible characters, spaces at either end, the length of
+a run of spaces, or how an accent is typed. Any kind of space counts, and so does the blank U+2800.
+Capitals still differ, and so do look-alike letters from other alphabets.
+
 ## The library
 Add it to a Stet program with `stet add THIS_FOLDER warehouse/stack_check`. Its `check` takes a
 `Plan` and `Rules`, and returns a `Report`. It fails with `Invalid` for a plan that can't exist,
@@ -118,8 +123,9 @@ They all share these limits:
 - The report's table lists every carton, with those same loads and shares.
 
 **The verdict**
-- A plan is refused exactly if cartons overlap, an id is repeated, some goods aren't listed, or a
-  carton is no taller than the contact gap. Any other passes exactly if it has no faults.
+- A plan is refused exactly if cartons overlap, two ids or two spellings of goods read the same, some
+  goods aren't listed, or a carton is no taller than the contact gap. Any other passes exactly if it
+  has no faults. Which names read the same is only tested.
 - Every carton that's crushed, unsupported or tipping is named.
 - In a plan that passes, every carton is supported, within the limits on overhang and height, and
   clear of the goods that it must be kept from, and the load's center of weight is within its limit.

@@ -8,6 +8,7 @@ import ./src/handling { can_be_made, stands_without }
 import ./src/judging { Judgment, faultless_stack_stands, judge }
 import ./src/laws { can_be_judged, is_balanced, is_well_placed }
 import ./src/moves { held_up_by, is_fix, without }
+import ./src/names { reading }
 import ./src/plan
 import ./src/restack { find_restack }
 import ./src/rounding { rounded_fix, rounded_steps, unsafe_put_backs }
@@ -99,6 +100,13 @@ pub fn check(plan: Plan, rules: Rules, with_steps: Bool = false) -> Report fails
 
   claim fails == not can_be_judged(plan, rules)
   claim if succeeds { (result.verdict is :pass) == result.faults.is_empty() }
+
+  // No two cartons in an answer have ids that read the same.
+  claim if succeeds {
+    every at, carton in plan.cartons {
+      every j in 0..at { reading(plan.cartons[j].id) != reading(carton.id) }
+    }
+  }
 
   // The weight reaching the pallet equals the cartons' total weight, to the gram.
   claim if succeeds {

@@ -1,7 +1,8 @@
 // The terms that the claims are stated in. They're written from the spec, on a plan's own numbers,
-// and share nothing with the code that they judge.
+// and share nothing with the code that they judge, except for how a name reads.
 import ./faults { Side }
 import ./geometry { Rect, Span }
+import ./names { reading }
 import ./plan { Carton, KeepApart, NeverAbove, Pallet, Plan, Rules }
 
 pub spec fn shared_mm(from: Int, size: Int, other_from: Int, other_size: Int) -> Int {
@@ -178,6 +179,12 @@ pub spec fn lists_all_goods(rules: Rules) -> Bool {
     }
 }
 
+pub spec fn spells_goods_one_way(rules: Rules) -> Bool {
+  every a in rules.goods {
+    every b in rules.goods { a == b or reading(a) != reading(b) }
+  }
+}
+
 // Otherwise a carton could rest on the deck and on another carton at once.
 pub spec fn are_thicker_than(cartons: [Carton], gap_mm: Int) -> Bool {
   every carton in cartons { carton.height_mm > gap_mm }
@@ -186,11 +193,11 @@ pub spec fn are_thicker_than(cartons: [Carton], gap_mm: Int) -> Bool {
 pub spec fn can_exist(cartons: [Carton], rules: Rules) -> Bool {
   every at, carton in cartons {
     rules.goods.has(carton.goods) and carton.height_mm > rules.contact_gap_mm and every j in 0..at {
-      cartons[j].id != carton.id and not is_in_same_space(cartons[j], carton)
+      reading(cartons[j].id) != reading(carton.id) and not is_in_same_space(cartons[j], carton)
     }
   }
 }
 
 pub spec fn can_be_judged(plan: Plan, rules: Rules) -> Bool {
-  lists_all_goods(rules) and can_exist(plan.cartons, rules)
+  lists_all_goods(rules) and spells_goods_one_way(rules) and can_exist(plan.cartons, rules)
 }

@@ -1,8 +1,8 @@
 // What the library is given: a pallet's stacking plan, and the warehouse's rules.
 import json { Json }
-import unicode
 import ./geometry { Block, Rect, Span }
-import ./laws { can_be_judged, can_exist, is_in_same_space, lists_all_goods }
+import ./laws { can_be_judged, can_exist, is_in_same_space, lists_all_goods, spells_goods_one_way }
+import ./names { reading }
 
 // These limits, 100 meters and 1,000 tonnes, are only there to keep the arithmetic exact.
 internal const max_mm = 100_000
@@ -19,12 +19,7 @@ pub type Percent = Int where 0 <= it <= 100
 pub type Name = Text where is_name(it), "must be printable, and not blank"
 
 fn is_name(text: Str) -> Bool {
-  chars = text.char_list()
-  chars.any(char => is_visible(char)) and not chars.any(char => char.is_unsafe_to_print())
-}
-
-fn is_visible(char: Char) -> Bool {
-  not "{char}".is_blank() and not unicode.is_default_ignorable(char)
+  not reading(text).is_empty() and not text.char_list().any(char => char.is_unsafe_to_print())
 }
 
 pub data Pallet { width_mm: Length, depth_mm: Length }
@@ -80,6 +75,7 @@ internal fn Carton.block(self) -> Block {
 // Why a plan can't be judged at all.
 pub type Invalid =
   | unknown_goods_in_rule(goods: Text)
+  | twin_goods(goods: Text, other: Text)
   | unknown_goods(id: Text, goods: Text)
   | repeated_id(id: Text)
   | too_thin(id: Text)
@@ -89,6 +85,8 @@ pub Invalid is Shown {
   fn text(self) -> Text {
     match self {
       :unknown_goods_in_rule(goods) => "a rule names \"{goods}\", which isn't in the list of goods"
+      :twin_goods(goods, other) =>
+        "the list of goods has \"{goods}\" and \"{other}\", which read the same"
       :unknown_goods(id, goods) => "{id} holds \"{goods}\", which isn't in the list of goods"
       :repeated_id(id) => "two cartons have the id {id}"
       :too_thin(id) => "{id} must be taller than contact_gap_mm"
@@ -102,17 +100,17 @@ pub fn Plan.problem(self, rules: Rules) -> Invalid? {
   claim (result is none) == can_be_judged(self, rules)
 
   if rules.unlisted_goods() is some(goods) { return :unknown_goods_in_rule(goods) }
+  if rules.twin_goods() is some((goods, other)) { return :twin_goods(goods, other) }
 
   var ids = Set<Text>()
   for at, carton in @cartons {
     invariant can_exist(@cartons[..at], rules)
     invariant every id: Text {
-      ids.has(id) == any j in 0..at { @cartons[j].id == id }
+      ids.has(id) == any j in 0..at { reading(@cartons[j].id) == id }
     }
 
     if not rules.goods.has(carton.goods) { return :unknown_goods(carton.id, carton.goods) }
-    if ids.has(carton.id) { return :repeated_id(carton.id) }
-    ids.add(carton.id)
+    if not ids.add(reading(carton.id)) { return :repeated_id(carton.id) }
 
     // A carton above it would rest both on it and on what's under it, and count that area twice.
     if carton.height_mm <= rules.contact_gap_mm { return :too_thin(carton.id) }
@@ -141,6 +139,25 @@ fn Rules.unlisted_goods(self) -> Text? {
   for rule in @never_above {
     if not @goods.has(rule.goods) { return rule.goods }
     if not @goods.has(rule.over) { return rule.over }
+  }
+
+  none
+}
+
+// Returns two spellings that read the same, of which a rule could name just one.
+fn Rules.twin_goods(self) -> (Text, Text)? {
+  claim (result is none) == spells_goods_one_way(self)
+
+  var spellings = Map<Text, Text>()
+  for at, goods in @goods {
+    invariant every j in 0..at { spellings.get(reading(@goods[j])) == @goods[j] }
+    invariant every key, spelling in spellings {
+      any j in 0..at { @goods[j] == spelling and reading(@goods[j]) == key }
+    }
+
+    key = reading(goods)
+    if spellings.get(key) is some(first) and first != goods { return (first, goods) }
+    spellings[key] = goods
   }
 
   none
