@@ -1,4 +1,4 @@
-// The cases from the tickets for a restack's steps, and for places in centimeters.
+// The cases from the tickets, for single moves and the steps of a restack.
 import ./plan { KeepApart, NeverAbove, Plan, Rules }
 import ./samples { carton, plan_of, snug_rules }
 import ../stack_check { check }
@@ -280,5 +280,26 @@ test "a step's distance is rounded, and a carton still goes back where it was" {
     3. Put beans onto the deck, 20 cm in from the left edge and flush with the front edge of the pallet.
     4. Put rice back where it was.
     Then it passes: 2 cartons, 17 kg.
+    """
+}
+
+test "the carton that steadies a tray goes on before the one that would fall with it" {
+  rules = Rules { ..snug_rules(40), max_off_center_mm: 150, max_height_mm: 600 }
+  cartons = [
+    carton("oil", 340, 0, 0, 260, 200, 200, weight: 10000, max_load: 100000),
+    carton("tray", 0, 0, 200, 600, 200, 100, weight: 20000, max_load: 100000),
+    carton("cans", 0, 0, 300, 300, 200, 300, weight: 12000, max_load: 100000),
+    carton("rice", 300, 0, 300, 300, 200, 300, weight: 2000, max_load: 100000),
+  ]
+
+  expect told(plan_of(cartons, 600, 200), rules) == """
+    RESTACK: 4 cartons, 44 kg
+    - tray would tip: its weight and load aren't over what it stands on.
+    Steps:
+    1. Take off cans.
+    2. Take off rice.
+    3. Put cans onto tray, 30 cm in from the left edge and flush with the front edge of the pallet.
+    4. Put rice onto tray, flush with the left edge and flush with the front edge of the pallet.
+    Then it passes: 4 cartons, 44 kg.
     """
 }
