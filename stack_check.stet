@@ -226,6 +226,24 @@ pub fn check(plan: Plan, rules: Rules, with_steps: Bool = false) -> Report fails
     told == restack.steps() or unsafe_put_backs(told, plan, rules).is_empty()
   }
 
+  // No step has me put weight on a carton that's then crushed, unsupported or tipping.
+  claim if succeeds and result.restack is some(restack) {
+    steps = restack.steps()
+    every done in steps.take_off.size..steps.count() {
+      after = steps.stage(plan, done + 1)
+      steps.loads_safely(done, after, rules, judge(after, rules))
+    }
+  }
+
+  // Nor does one if I put the cartons where I'm told.
+  claim if succeeds and result.restack is some(restack) {
+    told = restack.told_steps()
+    every done in told.take_off.size..told.count() {
+      after = told.stage(plan, done + 1)
+      told.loads_safely(done, after, rules, judge(after, rules))
+    }
+  }
+
   if plan.problem(rules) is some(problem) { fail problem }
 
   judgment = judge(plan, rules)

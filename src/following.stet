@@ -2,7 +2,7 @@
 // share nothing with the code that they judge.
 import ./handling { is_moved }
 import ./judging { Judgment }
-import ./laws { can_be_judged, is_supported, is_under }
+import ./laws { can_be_judged, is_supported, is_under, weighs_on }
 import ./moves { Move }
 import ./plan { Carton, Plan, Rules }
 
@@ -75,6 +75,34 @@ pub spec fn harms_none(
         and (not is_unsupported(carton.id, after, rules)
           or is_unsupported(carton.id, before, rules))
     }
+}
+
+// No carton that bears this one's weight, directly or through others, is crushed, unsupported or
+// tipping. `now` is the pallet's judgment.
+pub spec fn is_safely_borne(id: Str, plan: Plan, rules: Rules, now: Judgment) -> Bool {
+  opaque
+
+  now.is_true_to(plan, rules) and every at, carton in now.stack.cartons {
+    if carton.id == id { is_sound_below(at, plan, rules, now) }
+  }
+}
+
+// `at` is a position in the stack, where each carton comes after all that it weighs on.
+pub spec fn is_sound_below(at: Int, plan: Plan, rules: Rules, now: Judgment) -> Bool {
+  decreases at
+
+  cartons = now.stack.cartons
+  upper = cartons.get(at) else return false
+  every below in 0..at {
+    if weighs_on(upper, cartons[below], cartons, rules.contact_gap_mm) {
+      is_out_of_danger(cartons[below].id, plan, rules, now)
+        and is_sound_below(below, plan, rules, now)
+    }
+  }
+}
+
+pub spec fn is_out_of_danger(id: Str, plan: Plan, rules: Rules, now: Judgment) -> Bool {
+  not (is_crushed(id, now) or is_tipping(id, now) or is_unsupported(id, plan, rules))
 }
 
 // Each of the given cartons is on the finished pallet or among those left off, and never both.

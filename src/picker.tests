@@ -5,6 +5,7 @@ import ./judging { judge }
 import ./model { dangers, grid_moves, named, random_case, top }
 import ./moves { Move, is_fix }
 import ./plan { Carton, Pallet, Plan, Rules }
+import ./samples { carton, plan_of, snug_rules }
 import ./spots { find_spots }
 import ./stack { Stack }
 import ../slow/pallets { full_pallet }
@@ -41,7 +42,28 @@ fn after_step(step: Step, plan: Plan, rules: Rules) -> Plan? {
   }
 
   before = dangers(plan, rules)
-  if dangers(after, rules).all(danger => before.has(danger)) { after } else { none }
+  loaded = if step is :put_down(c) { all_that_bear(c, after, rules) } else { Set() }
+  is_safe = dangers(after, rules).all(((id, kind)) => before.has((id, kind)) and not loaded.has(id))
+  if is_safe { after } else { none }
+}
+
+fn floors_of(c: Carton, plan: Plan, rules: Rules) -> List<Carton> {
+  plan.cartons.filter(other => {
+    0 <= c.z_mm - top(other) <= rules.contact_gap_mm
+      and is_covered(other, Plan { ..plan, cartons: [c] })
+  })
+}
+
+// The ids of the cartons that take this one's weight, directly or through others.
+fn all_that_bear(c: Carton, plan: Plan, rules: Rules) -> Set<Text> {
+  var found = Set<Text>(), uppers: List<Carton> = [c]
+  while uppers.pop() is some(upper) {
+    for lower in floors_of(upper, plan, rules) {
+      if found.add(lower.id) { uppers.push(lower) }
+    }
+  }
+
+  found
 }
 
 fn steps_of(restack: Restack, plan: Plan) -> List<Step> {
@@ -119,11 +141,7 @@ fn expect_sound(restack: Restack, plan: Plan, rules: Rules) {
 
   for fix in restack.put_back {
     c = named(fix.move.carton, pallet)
-    floors = pallet.cartons.filter(other => {
-      0 <= c.z_mm - top(other) <= rules.contact_gap_mm
-        and is_covered(other, Plan { ..plan, cartons: [c] })
-    })
-
+    floors = floors_of(c, pallet, rules)
     expect fix.onto.sorted() == floors.map(floor => "{floor.id}").sorted()
     expect plan.cartons.has(c) or c.z_mm == 0 or floors.any(floor => top(floor) == c.z_mm)
   }
@@ -350,4 +368,35 @@ test "the words for a full pallet of odd sizes work, and need both units" {
   (plan, rules) = full_pallet(25, :odd, each(50, 75), 1)
   distances = expect_well_worded(plan, rules).flat_map(move => [move.x_mm, move.y_mm])
   expect distances.any(mm => mm % 10 != 0) and distances.any(mm => mm > 0 and mm % 10 == 0)
+}
+
+// A tray that tips when it's bare, with tins of uneven widths on it, the heaviest at its free
+// end.
+fn tipping_tray(seed: u64) -> (Plan, Rules) {
+  var rng = random.new(seed)
+  post_mm = 320 + rng.below(25)
+  var cartons: List<Carton> = [
+    carton("oil", post_mm, 0, 0, 600 - post_mm, 200, weight: 10_000),
+    carton("tray", 0, 0, 200, 600, 200, 100, weight: 20_000),
+  ]
+
+  count = 2 + rng.below(2)
+  for at in 0..count {
+    width = 600 / count - rng.below(4)
+    weight = if at == 0 { 10_000 + rng.below(5000) } else { 500 + rng.below(2000) }
+    cartons.push(carton("tin{at}", 600 / count * at, 0, 300, width, 200, 300, weight: weight))
+  }
+
+  (
+    plan_of(cartons, 600, 200),
+    Rules { ..snug_rules(40), max_off_center_mm: 150, max_height_mm: 600 },
+  )
+}
+
+test "no step, exact or as it's worded, puts weight on a tray that then tips" (seed: u64) {
+  set_time_limit(120s)
+  (plan, rules) = tipping_tray(seed)
+  restack = check(plan, rules, with_steps: true).restack else return
+  expect_sound(restack, plan, rules)
+  _ = expect_well_worded(plan, rules)
 }

@@ -4,8 +4,8 @@ part proofs/steps
 
 import ./faults { Fault }
 import ./following {
-  are_distinct, comes_from, harms_none, is_crushed, is_on, is_stage, is_tipping, is_top_of,
-  is_unsupported, loses_none,
+  are_distinct, comes_from, harms_none, is_crushed, is_on, is_safely_borne, is_stage, is_tipping,
+  is_top_of, is_unsupported, loses_none,
 }
 import ./judging { Judgment, judge }
 import ./laws { are_thicker_than, can_be_judged, is_supported }
@@ -68,6 +68,12 @@ pub spec fn Steps.back_by(self, done: Int) -> [Move] {
 pub spec fn Steps.is_in_reach(self, done: Int, before: Plan, after: Plan) -> Bool {
   if @take_off.get(done) is some(id) { return is_top_of(id, before, after) }
   @put_back.get(done - @take_off.size) is some(move) and is_top_of(move.carton, after, before)
+}
+
+// If the next step puts a carton down, none that then bears its weight is in danger.
+pub spec fn Steps.loads_safely(self, done: Int, after: Plan, rules: Rules, now: Judgment) -> Bool {
+  move = @put_back.get(done - @take_off.size) else return true
+  is_safely_borne(move.carton, after, rules, now)
 }
 
 // Whether a picker can take every step safely, and the plan then passes.
