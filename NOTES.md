@@ -20,6 +20,7 @@ None.
     and one that no step names stays where it was.
 12. No rule that I give is silently dropped.
 13. No two cartons in an answer have ids that read the same.
+14. No step has me put weight on a carton that's then crushed, unsupported or tipping.
 
 ## Other rules
 - A value that's exactly at a limit passes. But a carton whose center of weight is exactly on the
@@ -63,7 +64,7 @@ None.
 ## Rules for a carton's new place
 - In the `Fix:` line and in steps, a distance from the pallet's edge is given to the nearest whole
   centimeter, however long it is. A half goes away from the edge, on either side of it.
-- Rules 3, 4, 9 and 10 hold of the places as they're worded, as well as of the report's exact ones.
+- Rules 3, 4, 9, 10 and 14 hold of the places as they're worded, and of the report's exact ones.
   So a distance stays exact, in millimeters, if rounding it would break one of them, or would put
   the carton in another's space, out of reach, or off the surface that sets its height.
 - If a move's or a restack's distances can all be rounded, they are. Otherwise one stays in
@@ -81,6 +82,8 @@ None.
 - After every step, no carton is crushed, unsupported or tipping, unless it was in that same danger
   just before the step. So a carton has to stand as it's put down, before anything weighs it down.
   Being off center matters only at the end.
+- Once a carton is put down, none that bears its weight, directly or through others, is in one of
+  those dangers, even if it already was. A step may steady a tipping carton, but has to do it alone.
 - Cartons come off highest first and go back lowest first, by their bottoms. Ties go left to right,
   then front to back. A carton waits its turn longer only if its step would be unsafe, or would
   leave no safe way to finish.

@@ -149,7 +149,9 @@ before they're given. That check is proved to mean all of this:
 - After the last step the pallet has no faults, and the report's `plan` has just its cartons.
 - Each carton is taken off or put down with nothing anywhere straight above it, in free space.
 - After each step, a carton is crushed, unsupported or tipping only if it was so just before. One
-  that's already crushed may carry more.
+  that's already crushed may carry more as others come off.
+- After a step puts a carton down, none that bears its weight, directly or through others, is
+  crushed, unsupported or tipping, even if it was so before.
 - Each carton ends on the pallet or in `left_off`, once. One that no step names is as it was, and
   one that goes back differs only in its place and a quarter turn.
 
@@ -158,7 +160,8 @@ every call.
 - A rounded move differs from the exact one only in its distances from the left and front edges. All
   that's said above of a suggested move holds of it too.
 - After the rounded steps of a restack, the pallet has no faults. Each carton is put down in free
-  space with nothing above it, and makes no carton newly crushed, unsupported or tipping.
+  space with nothing above it, and makes no carton newly crushed, unsupported or tipping. None that
+  then bears its weight is in one of those dangers at all.
 - It's only tested that the rounded steps put back the same cartons as the exact ones, and change
   nothing but those two distances. The report's `plan` has the exact places, and the cartons named
   after "onto" are those under the exact place, so a rounded carton may miss one of them.

@@ -239,8 +239,9 @@ pub fn check(plan: Plan, rules: Rules, with_steps: Bool = false) -> Report fails
   claim if succeeds and result.restack is some(restack) {
     told = restack.told_steps()
     every done in told.take_off.size..told.count() {
-      after = told.stage(plan, done + 1)
-      told.loads_safely(done, after, rules, judge(after, rules))
+      if judge(told.stage(plan, done + 1), rules) returns now {
+        told.loads_safely(done, told.stage(plan, done + 1), rules, now)
+      }
     }
   }
 

@@ -4,7 +4,7 @@ import ./faults { Fault }
 import ./job { Job, piled_on }
 import ./judging { Judgment }
 import ./plan { Carton }
-import ./steps { Steps, newly_in_danger }
+import ./steps { Steps, bearer_in_danger, newly_in_danger }
 
 // The work that may go on other orders after the first dead end.
 const backtracking_work = 400_000
@@ -92,7 +92,7 @@ fn Queue.finish(edit self, faults: [Fault], edit job: Job) -> List<Size> fails S
     if @is_done[at] or @waits_for[at].any(other => not @is_done[other]) { continue }
 
     @is_done[at] = true
-    var rest = @finish_after(faults, edit job) catch stuck {
+    var rest = @finish_after(at, faults, edit job) catch stuck {
       @is_done[at] = false
 
       // If this carton had no part in it, the same would happen whichever one went next.
@@ -114,15 +114,21 @@ fn Queue.finish(edit self, faults: [Fault], edit job: Job) -> List<Size> fails S
 }
 
 // The same, once a step is marked as done that may not be safe. `faults` are from before it.
-fn Queue.finish_after(edit self, faults: [Fault], edit job: Job) -> List<Size> fails Stuck {
+fn Queue.finish_after(edit self, step: Size, faults: [Fault], edit job: Job) -> List<Size>
+    fails Stuck {
   job.work += @dead_ends.size / 8 + @cartons.size / 2
   for end in @dead_ends {
     if end.was_done.all(((at, was)) => @is_done[at] == was) { fail end.stuck }
   }
 
-  after = job.judge(@on_pallet()).faults
-  if newly_in_danger(faults, after) is some(id) { fail Stuck { blamed: Set.of(@ids_piled_on(id)) } }
-  @finish(after, edit job)
+  after = job.judge(@on_pallet())
+  harmed = newly_in_danger(faults, after.faults) else match @phase {
+    :taking_off => none
+    :putting_back => bearer_in_danger(@cartons[step].id, after)
+  }
+
+  if harmed is some(id) { fail Stuck { blamed: Set.of(@ids_piled_on(id)) } }
+  @finish(after.faults, edit job)
 }
 
 // Whether any of the blamed cartons that hasn't been tried could be the next of them to go.

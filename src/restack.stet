@@ -39,6 +39,7 @@ pub fn find_restack(plan: Plan, rules: Rules) -> Steps? {
       after = steps.stage(plan, done + 1)
       steps.is_in_reach(done, before, after)
         and harms_none(before, after, rules, judge(before, rules), judge(after, rules))
+        and steps.loads_safely(done, after, rules, judge(after, rules))
     }
   }
 

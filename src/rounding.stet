@@ -79,6 +79,7 @@ pub fn unsafe_put_backs(steps: Steps, plan: Plan, rules: Rules) -> List<Size> {
       after = steps.stage(plan, done + 1)
       steps.is_in_reach(done, before, after)
         and harms_none(before, after, rules, judge(before, rules), judge(after, rules))
+        and steps.loads_safely(done, after, rules, judge(after, rules))
     }
   }
 

@@ -97,3 +97,21 @@ test "a step isn't rounded if its carton would tip before a later one weighs it 
   expect told_back(exact, plan, snug_rules(25))
     == [move_to("post", 0, 0, 0), move_to("tray", 206, 0, 200), move_to("cans", 210, 0, 400)]
 }
+
+test "a step isn't rounded if it would then leave the carton under it tipping" {
+  plan = plan_of([
+    carton("oil", 320, 0, 0),
+    carton("tray", 0, 0, 200, width: 600, weight: 6600),
+    carton("cans", 800, 0, 0, width: 100),
+    carton("rice", 900, 0, 0, width: 50),
+  ])
+
+  expect rounded_steps(
+    Steps {
+      take_off: ["cans", "rice"],
+      put_back: [move_to("cans", 404, 2, 400), move_to("rice", 543, 0, 400)],
+    },
+    plan,
+    snug_rules(40),
+  ).put_back == [move_to("cans", 404, 0, 400), move_to("rice", 540, 0, 400)]
+}

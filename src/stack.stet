@@ -134,6 +134,42 @@ pub fn Stack.resting_on(self, at: Size) -> List<Size> {
   uppers
 }
 
+// Returns whether each carton bears the weight of the one with this id, directly or through others.
+pub fn Stack.bearing(self, id: Str) -> List<Bool> {
+  claim @marks_all_that_bear(id, result)
+
+  var bears = List.filled(@cartons.size, false)
+  for at in reverse 0..@cartons.size {
+    invariant bears.size == @cartons.size
+    invariant every upper in at..@cartons.size {
+      if bears[upper] or @cartons[upper].id == id {
+        every contact in @footings[upper].contacts { bears[contact.below] }
+      }
+    }
+
+    if bears[at] or @cartons[at].id == id { mark_floors(edit bears, @footings[at].contacts) }
+  }
+
+  bears
+}
+
+fn mark_floors(edit marks: [Bool], contacts: [Contact]) {
+  proved require every contact in contacts { contact.below < marks.size }
+  claim every i in 0..marks.size {
+    marks[i] == ((old marks)[i] or any contact in contacts { contact.below == i })
+  }
+
+  for contact in contacts { marks[contact.below] = true }
+}
+
+pub spec fn Stack.marks_all_that_bear(self, id: Str, bears: [Bool]) -> Bool {
+  bears.size == @cartons.size and every upper in 0..@cartons.size {
+    if bears[upper] or @cartons[upper].id == id {
+      every contact in @footings[upper].contacts { bears[contact.below] }
+    }
+  }
+}
+
 pub spec fn Stack.is_built_from(self, plan: Plan, gap_mm: Int) -> Bool {
   @pallet == plan.pallet
     and @contact_gap_mm == gap_mm

@@ -4,8 +4,8 @@ part proofs/steps
 
 import ./faults { Fault }
 import ./following {
-  are_distinct, comes_from, harms_none, is_crushed, is_on, is_safely_borne, is_stage, is_tipping,
-  is_top_of, is_unsupported, loses_none,
+  are_distinct, comes_from, harms_none, is_crushed, is_on, is_out_of_danger, is_safely_borne,
+  is_sound_below, is_stage, is_tipping, is_top_of, is_unsupported, loses_none,
 }
 import ./judging { Judgment, judge }
 import ./laws { are_thicker_than, can_be_judged, is_supported }
@@ -84,6 +84,7 @@ pub fn is_restack(steps: Steps, plan: Plan, rules: Rules) -> Bool {
       after = steps.stage(plan, done + 1)
       steps.is_in_reach(done, before, after)
         and harms_none(before, after, rules, judge(before, rules), judge(after, rules))
+        and steps.loads_safely(done, after, rules, judge(after, rules))
     }
   }
 
@@ -112,25 +113,31 @@ pub fn can_take_next(steps: Steps, done: Size, plan: Plan, rules: Rules) -> Bool
     after = steps.stage(plan, done + 1)
     steps.is_in_reach(done, before, after)
       and harms_none(before, after, rules, judge(before, rules), judge(after, rules))
+      and steps.loads_safely(done, after, rules, judge(after, rules))
   }
 
   claim if result and done < steps.take_off.size { steps.takes_anew(done, plan) }
 
   before = steps.stage(plan, done)
   after = steps.stage(plan, done + 1)
-  is_in_reach = if done < steps.take_off.size {
-    is_lifted(steps.take_off[done], before, after)
-  } else {
-    // Putting a carton down is lifting it, backward.
-    is_lifted(steps.put_back[done - steps.take_off.size].carton, after, before)
+  if done < steps.take_off.size {
+    return is_lifted(steps.take_off[done], before, after)
+      and is_harmless(before, after, none, rules)
   }
 
-  is_in_reach and is_harmless(before, after, rules)
+  // Putting a carton down is lifting it, backward.
+  id = steps.put_back[done - steps.take_off.size].carton
+  is_lifted(id, after, before) and is_harmless(before, after, id, rules)
 }
 
-fn is_harmless(before: Plan, after: Plan, rules: Rules) -> Bool {
+// `put_down` is the id of the carton that the step adds, if it adds one.
+fn is_harmless(before: Plan, after: Plan, put_down: Str?, rules: Rules) -> Bool {
   claim if result and are_thicker_than(before.cartons, rules.contact_gap_mm) {
     harms_none(before, after, rules, judge(before, rules), judge(after, rules))
+  }
+
+  claim if result and put_down is some(id) {
+    is_safely_borne(id, after, rules, judge(after, rules))
   }
 
   if after.problem(rules) is not none { return false }
@@ -143,6 +150,9 @@ fn is_harmless(before: Plan, after: Plan, rules: Rules) -> Bool {
     old_dangers_harm_none(before, after, rules, was, now)
   }
 
+  id = put_down else return true
+  if bearer_in_danger(id, now) is not none { return false }
+  proof unnamed_bearers_are_sound(id, now.stack.bearing(id), after, rules, now)
   true
 }
 
@@ -172,6 +182,27 @@ fn is_new_danger(fault: Fault, before: [Fault]) -> Bool {
     :crushed(now) => not before.any(was => was is :crushed(f) and f.carton == now.carton)
     :unsupported(now) => not before.any(was => was is :unsupported(f) and f.carton == now.carton)
     :tipping(now) => not before.any(was => was is :tipping(f) and f.carton == now.carton)
+    :overhang(_) | :too_tall(_) | :too_close(_) | :above(_) | :off_center(_) => false
+  }
+}
+
+// Returns the highest carton that bears this one's weight, and is crushed, unsupported or tipping.
+pub fn bearer_in_danger(id: Str, now: Judgment) -> Text? {
+  claim if result is none { are_unnamed(now.stack.bearing(id), now) }
+
+  bears = now.stack.bearing(id)
+  for at, carton in reverse now.stack.cartons {
+    if bears[at] and now.faults.any(fault => is_danger_to(carton.id, fault)) { return carton.id }
+  }
+
+  none
+}
+
+fn is_danger_to(id: Str, fault: Fault) -> Bool {
+  match fault {
+    :crushed(f) => f.carton == id
+    :unsupported(f) => f.carton == id
+    :tipping(f) => f.carton == id
     :overhang(_) | :too_tall(_) | :too_close(_) | :above(_) | :off_center(_) => false
   }
 }

@@ -67,6 +67,22 @@ test "a carton may stay in the danger that it was in, but not get into another" 
   expect not works(["beans", "peas", "tray", "soup"], [], plan)
 }
 
+test "a step may steady a carton that tips, but not load it otherwise, even through another" {
+  plan = plan_of([
+    carton("oil", 220, 0, 0),
+    carton("tray", 0, 0, 200, width: 600, height: 50),
+    carton("flour", 0, 0, 250, width: 100, weight: 5000),
+    carton("mat", 300, 0, 250, width: 100, height: 50, weight: 10),
+    carton("rice", 800, 0, 0, width: 100, weight: 10),
+    carton("cans", 900, 0, 0, width: 100, weight: 9000),
+  ])
+
+  (rice, cans) = (move_to("rice", 300, 0, 300), move_to("cans", 500, 0, 250))
+  expect works(["rice", "cans"], [cans, rice], plan)
+  expect not works(["rice", "cans"], [rice, cans], plan)
+  expect works(["rice", "cans"], [move_to("rice", 700, 0, 0), cans], plan)
+}
+
 test "being off center matters only at the end" {
   rules = Rules { ..snug_rules(), max_off_center_mm: 0 }
   steps = Steps {

@@ -1,4 +1,4 @@
-// Why comparing two lists of faults shows that a step harms no carton.
+// Why the lists of faults show that a step harms no carton.
 part of steps
 
 // If the fault is a danger to a carton, that carton was in the same danger before.
@@ -42,6 +42,67 @@ proof fn old_dangers_harm_none(
     if not is_supported(carton, after, rules) {
       any fault in now.faults { fault is :unsupported(f) and f.carton == carton.id }
     }
+  }
+}
+
+// No fault says that one of the marked cartons is in danger.
+spec fn are_unnamed(marks: [Bool], now: Judgment) -> Bool {
+  marks.size == now.stack.cartons.size and every at, carton in now.stack.cartons {
+    if marks[at] {
+      every fault in now.faults { not is_danger_to(carton.id, fault) }
+    }
+  }
+}
+
+// Each carton that's in danger is named in a fault, and none that bears this one is.
+proof fn unnamed_bearers_are_sound(
+  id: Str,
+  bears: [Bool],
+  plan: Plan,
+  rules: Rules,
+  now: Judgment,
+) {
+  require now.is_true_to(plan, rules), now.names_all_that_fall(plan, rules)
+  require now.stack.marks_all_that_bear(id, bears), are_unnamed(bears, now)
+
+  claim is_safely_borne(id, plan, rules, now)
+
+  prove every at, carton in now.stack.cartons {
+    if bears[at] { is_out_of_danger(carton.id, plan, rules, now) }
+  }
+
+  prove every at, carton in now.stack.cartons {
+    if carton.id == id { is_sound_below(at, plan, rules, now) }
+  } by {
+    marks_reach_the_deck(at, id, bears, plan, rules, now)
+  }
+}
+
+proof fn marks_reach_the_deck(
+  at: Int,
+  id: Str,
+  bears: [Bool],
+  plan: Plan,
+  rules: Rules,
+  now: Judgment,
+) {
+  spec cartons = now.stack.cartons
+
+  require now.stack.is_built_from(plan, rules.contact_gap_mm),
+    now.stack.marks_all_that_bear(id, bears)
+  require every i, carton in cartons {
+    if bears[i] { is_out_of_danger(carton.id, plan, rules, now) }
+  }
+
+  require 0 <= at < cartons.size, bears[at] or cartons[at].id == id
+  decreases at
+
+  claim is_sound_below(at, plan, rules, now)
+
+  prove every below in 0..at {
+    if bears[below] { is_sound_below(below, plan, rules, now) }
+  } by {
+    marks_reach_the_deck(below, id, bears, plan, rules, now)
   }
 }
 
