@@ -1,5 +1,6 @@
 import random
 import ./judging { judge }
+import ./model { random_case }
 import ./moves { Move, without }
 import ./plan { Plan, Rules }
 import ./samples { carton, lax_rules, plan_of }
@@ -56,4 +57,34 @@ test "no place is ruled out where a carton would pass, even with no gram to spar
     is_only_rounding = spot.roofs.is_empty() and rest.faults.any(fault => fault is :crushed(_))
     expect Forecast(c, rest).could_work(spot) == not is_only_rounding
   }
+}
+
+// Tries each carton in every place under another, on a pallet where nothing can be crushed. Where
+// a prop is needed, returns whether each place gives enough support.
+fn compare_props_with_judge(seed: u64) -> List<Bool> {
+  (given, rules) = random_case(seed)
+  plan = Plan { ..given, cartons: given.cartons.map(c => Carton { ..c, max_load_g: 1_000_000 }) }
+  var cures = List<Bool>()
+  for c in plan.cartons {
+    rest = judge(without(plan, c.id), rules)
+    forecast = Forecast(c, rest, may_weigh_down: true)
+    for spot in find_spots(c, rest.stack, rules, true) {
+      faults = judge(spot.move.applied_to(plan), rules).faults
+      are_all_held = not faults.any(fault => fault is :unsupported(_))
+      expect forecast.could_work(spot) == are_all_held
+      if forecast.needs_prop() { cures.push(are_all_held) }
+    }
+  }
+
+  cures
+}
+
+// Ruling out too many would lose a move, and too few would have the whole plan judged for each.
+test "a prop is ruled out exactly where a carton would still be short of support" (seed: u64) {
+  _ = compare_props_with_judge(seed)
+}
+
+test "the pallets include many props that give enough support, and many that don't" {
+  cures = List.filled_by(500, seed => compare_props_with_judge(u64(seed))).flat_map(each => each)
+  expect cures.count(is_cure => is_cure) >= 100 and cures.count(is_cure => not is_cure) >= 100
 }
