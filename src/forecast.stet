@@ -17,14 +17,21 @@ data Watched {
   room_g: F64,
 }
 
+// What a prop has to do for a carton that's in danger.
+data Need {
+  // For each carton, whether a prop under it could help.
+  helps: List<Bool>,
+  // The area of that carton that it has to hold up.
+  least_mm2: Int,
+}
+
 pub type Forecast {
   weight_g: Int,
   // For each carton, its weight with its load, and the area that it passes that down through.
   passed_g: List<Int>,
   footing_mm2: List<Int>,
   watched: List<Watched>,
-  // For each carton that's in danger, the cartons that a prop could go under to help it.
-  props: List<List<Bool>>,
+  props: List<Need>,
   // The cartons that tip, if they may be weighed down and so need no prop.
   pub readonly seesaws: List<Seesaw>,
 }
@@ -46,7 +53,7 @@ pub fn Forecast.new(carton: Carton, rest: Judgment, may_weigh_down: Bool = false
     if footing.is_floating { 0 } else { footing.contacts.sum(contact => contact.patch.area()) }
   })
 
-  var props = List<List<Bool>>(), seesaws = List<Seesaw>()
+  var props = List<Need>(), seesaws = List<Seesaw>()
   for fault in rest.faults {
     if fault is not :crushed(_) | :unsupported(_) | :tipping(_) { continue }
     id = fault.cartons()[0]
@@ -56,7 +63,7 @@ pub fn Forecast.new(carton: Carton, rest: Judgment, may_weigh_down: Bool = false
       seesaws.retain(lower => lower.reach[at] == 0.0)
       seesaws.push(Seesaw { at, reach: reach_of(at, stack) })
     } else {
-      props.push(cartons_to_prop(fault, at, stack))
+      props.push(Need { helps: cartons_to_prop(fault, at, stack), least_mm2: lacking_mm2(fault) })
     }
   }
 
@@ -69,8 +76,9 @@ pub fn Forecast.needs_prop(self) -> Bool { not @props.is_empty() }
 pub fn Forecast.could_work(self, spot: Spot) -> Bool {
   // Each contact that the move adds is rounded too.
   rounding_g = F64(spot.floors.size + spot.roofs.size)
-  @props.all(helps => spot.roofs.any(roof => helps[roof.at]))
-    and @watched.all(watched => @added_load(watched, spot) <= watched.room_g + rounding_g)
+  @props.all(
+    need => spot.roofs.any(roof => need.helps[roof.at] and roof.patch.area() >= need.least_mm2)
+  ) and @watched.all(watched => @added_load(watched, spot) <= watched.room_g + rounding_g)
 }
 
 fn Forecast.added_load(self, watched: Watched, spot: Spot) -> F64 {
@@ -95,6 +103,11 @@ fn cartons_to_prop(fault: Fault, at: Size, stack: Stack) -> List<Bool> {
   var helps = reach_of(at, stack).map(part => part > 0.0 and fault is not :unsupported(_))
   helps[at] = fault is not :crushed(_)
   helps
+}
+
+fn lacking_mm2(fault: Fault) -> Int {
+  :unsupported(f) = fault else return 0
+  (f.base_mm2 * f.min_support_percent).ceil_div(100) - f.held_mm2
 }
 
 fn reach_of(target: Size, stack: Stack) -> List<F64> {
