@@ -59,6 +59,45 @@ test "no place is ruled out where a carton would pass, even with no gram to spar
   }
 }
 
+// Two tiers of strips, each under a sheet, and a third that's been started. Those under a sheet
+// have a few grams to spare at most.
+fn tiers(edit rng: random.Rng, rules: Rules) -> Plan {
+  var cartons = List<Carton>()
+  for tier in 0..3 {
+    strip = [2, 3, 10][rng.below(3)]
+    for x in 0..(if tier < 2 { side_mm } else { side_mm / 2 }) by strip {
+      cartons.push(
+        carton("c{cartons.size}", x, 0, tier * 400, strip, side_mm, weight: 1 + rng.below(100))
+      )
+    }
+
+    if tier < 2 {
+      cartons.push(carton("sheet{tier}", 0, 0, tier * 400 + 200, side_mm, side_mm))
+    }
+  }
+
+  var plan = rated_to_the_gram(plan_of(cartons, side_mm, side_mm), rules)
+  spare_g = rng.below(6)
+  for edit c in plan.cartons {
+    c.max_load_g += if c.width_mm < side_mm and c.z_mm < 800 { spare_g } else { 1000 }
+  }
+
+  plan
+}
+
+test "a place above a sheet is ruled out exactly where a carton would be crushed" (seed: u64) {
+  var rng = random.new(seed)
+  rules = Rules { ..lax_rules(), max_overhang_mm: 0 }
+  plan = tiers(edit rng, rules)
+  rest = judge(plan, rules)
+  light = carton("light", 0, 0, 0, 20, 20, weight: 1 + rng.below(40))
+  forecast = Forecast(light, rest)
+  for spot in find_spots(light, rest.stack, rules, false) {
+    faults = judge(Plan { ..plan, cartons: plan.cartons + [spot.move.place(light)] }, rules).faults
+    expect forecast.could_work(spot) == not faults.any(fault => fault is :crushed(_))
+  }
+}
+
 // Tries each carton in every place under another, on a pallet where nothing can be crushed. Where
 // a prop is needed, returns whether each place gives enough support.
 fn compare_props_with_judge(seed: u64) -> List<Bool> {
