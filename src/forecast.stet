@@ -3,6 +3,7 @@
 // out from the few that it touches. A place that gets through is still judged in full.
 import ./faults { Fault }
 import ./judging { Judgment }
+import ./loads { split }
 import ./plan { Carton }
 import ./seesaw { Seesaw }
 import ./spots { Spot }
@@ -13,8 +14,9 @@ data Watched {
   at: Size,
   // For each carton, the fraction of a weight on its top that reaches the watched one.
   reach: List<F64>,
-  // How much more it could take, with an allowance for rounding.
+  // How much more it could take, and how far rounding could change what reaches it.
   room_g: F64,
+  rounding_g: F64,
 }
 
 // What a prop has to do for a carton that's in danger.
@@ -31,6 +33,9 @@ pub type Forecast {
   passed_g: List<Int>,
   footing_mm2: List<Int>,
   watched: List<Watched>,
+  // For each carton, a bridge that takes all that's put on it, and has no room for the moved
+  // carton.
+  full_bridges: List<Size?>,
   props: List<Need>,
   // The cartons that tip, if they may be weighed down and so need no prop.
   pub readonly seesaws: List<Seesaw>,
@@ -45,10 +50,16 @@ pub fn Forecast.new(carton: Carton, rest: Judgment, may_weigh_down: Bool = false
     room_g = other.max_load_g - rest.loads.on_top[at]
     if room_g >= carton.weight_g { continue }
     reach = reach_of(at, stack)
-    watched.push(Watched { at, reach, room_g: F64(room_g) + rounding_allowance(reach, stack) })
+    watched.push(Watched {
+      at,
+      reach,
+      room_g: F64(room_g),
+      rounding_g: rounding_allowance(reach, stack),
+    })
   }
 
   watched.sort_by(each => each.room_g)
+  full_bridges = find_full_bridges(carton.weight_g, watched, rest)
   footing_mm2 = stack.footings.map(footing => {
     if footing.is_floating { 0 } else { footing.contacts.sum(contact => contact.patch.area()) }
   })
@@ -67,7 +78,15 @@ pub fn Forecast.new(carton: Carton, rest: Judgment, may_weigh_down: Bool = false
     }
   }
 
-  Forecast { weight_g: carton.weight_g, passed_g, footing_mm2, watched, props, seesaws }
+  Forecast {
+    weight_g: carton.weight_g,
+    passed_g,
+    footing_mm2,
+    watched,
+    full_bridges,
+    props,
+    seesaws,
+  }
 }
 
 // Whether some carton is in danger unless the moved one goes in under another, as a prop.
@@ -78,7 +97,12 @@ pub fn Forecast.could_work(self, spot: Spot) -> Bool {
   rounding_g = F64(spot.floors.size + spot.roofs.size)
   @props.all(
     need => spot.roofs.any(roof => need.helps[roof.at] and roof.patch.area() >= need.least_mm2)
-  ) and @watched.all(watched => @added_load(watched, spot) <= watched.room_g + rounding_g)
+  )
+    and @watched.all(
+      watched => @added_load(watched, spot) <= watched.room_g + watched.rounding_g + rounding_g
+    )
+    and not (spot.roofs.is_empty()
+      and shared_by(spot.floors, floor => @full_bridges[floor.at]) is not none)
 }
 
 fn Forecast.added_load(self, watched: Watched, spot: Spot) -> F64 {
@@ -95,6 +119,51 @@ fn Forecast.added_load(self, watched: Watched, spot: Spot) -> F64 {
   }
 
   added
+}
+
+// A sheet spreads a light carton so thinly that rounding decides whether it crushes another. But
+// every place above a sheet, or any other bridge, puts the same load under it, so that's worked out
+// once, to the gram.
+fn find_full_bridges(weight_g: Int, watched: [Watched], rest: Judgment) -> List<Size?> {
+  var full = List<Size?>()
+  for at, footing in rest.stack.footings {
+    lower = shared_by(footing.contacts, contact => full[contact.below])
+    is_full = lower is none
+      and footing.contacts.size > 1
+      and watched.any(each => each.is_in_doubt(weight_g, at))
+      and would_crush(weight_g, at, rest)
+    full.push(if is_full { at } else { lower })
+  }
+
+  full
+}
+
+// Whether this weight on the carton at `top` might be too much for the watched one.
+fn Watched.is_in_doubt(self, weight_g: Int, top: Size) -> Bool {
+  @reach[top] > 0.0 and F64(weight_g) * @reach[top] + @rounding_g > @room_g
+}
+
+// Whether this much more weight on the carton at `top` crushes it, or one under it.
+fn would_crush(weight_g: Int, top: Size, rest: Judgment) -> Bool {
+  var on_top = copy rest.loads.on_top
+  on_top[top] += weight_g
+  for at, carton in reverse rest.stack.cartons[..top + 1] {
+    if on_top[at] == rest.loads.on_top[at] { continue }
+    if on_top[at] > carton.max_load_g { return true }
+
+    contacts = rest.stack.footings[at].contacts
+    for k, share in split(Size(carton.weight_g + on_top[at]), contacts) {
+      on_top[contacts[k].below] += share - rest.loads.shares[at][k]
+    }
+  }
+
+  false
+}
+
+// Returns the bridge that all of these lead to, if there is one.
+fn shared_by<T>(floors: [T], bridge_of: fn(T) -> Size?) -> Size? {
+  bridge = try bridge_of(try floors.first())
+  if floors.all(floor => bridge_of(floor) == bridge) { bridge } else { none }
 }
 
 // An unsupported carton needs a prop right under it. A crushed one needs it under a carton that
