@@ -48,7 +48,7 @@ RESTACK: 294 cartons, 148.8 kg
 - c18 is crushed under sheet0: it carries 2.6 kg, limit 1 kg.
 No single move was found that fixes this. Rebuild around the cartons named above.
 END
-echo "Steps:" | expect_lines --steps
+echo "Then it passes: 294 cartons, 148.8 kg." | expect_lines --steps
 
 write_plan 100 400 400
 echo "Steps:" | expect_lines --steps
@@ -56,3 +56,8 @@ echo "Steps:" | expect_lines --steps
 # The bottom tier is crushed by a gram or so, wherever a top carton is moved to.
 write_plan 100 553 553
 echo "Steps:" | expect_lines --steps
+
+# With no room on top, c18 has to change places with a carton in a high tier.
+write_rules ', "max_height_mm": 930'
+write_plan 294 90000 1000
+echo "Then it passes: 294 cartons, 148.8 kg." | expect_lines --steps
