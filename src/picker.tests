@@ -400,3 +400,84 @@ test "no step, exact or as it's worded, puts weight on a tray that then tips" (s
   expect_sound(restack, plan, rules)
   _ = expect_well_worded(plan, rules)
 }
+
+// Whether the plan passes, by safe steps, with these cartons in new places and the rest as they
+// were.
+fn can_reach(placed: [Carton], plan: Plan, rules: Rules) -> Bool {
+  finished = plan.cartons.map(c => copy (placed.first_where(each => each.id == c.id) else c))
+  if not passes(Plan { ..plan, cartons: finished }, rules) { return false }
+
+  var off = placed.map(c => named(c.id, plan))
+  for c in plan.cartons.sorted_by(each => each.z_mm) {
+    alone = Plan { ..plan, cartons: [c] }
+    if not off.has(c) and off.any(lower => is_covered(lower, alone)) { off.push(c) }
+  }
+
+  back = finished.filter(c => off.any(each => each.id == c.id))
+  steps = off.map(c => Step.take_off(c)) + back.map(c => Step.put_down(c))
+  first_safe_order(steps, plan, rules) is not none
+}
+
+fn in_place_of(other: Carton, c: Carton) -> Carton {
+  Carton { ..other, id: c.id, goods: c.goods, weight_g: c.weight_g, max_load_g: c.max_load_g }
+}
+
+// Tries every cell on top, and every carton of the same size.
+pub fn can_top_or_swap(weak: Carton, plan: Plan, rules: Rules) -> Bool {
+  tops = grid_moves(weak, plan).map(move => move.place(weak))
+  tops.any(placed => not is_covered(placed, plan) and can_reach([placed], plan, rules))
+    or plan.cartons.any(other => {
+      other.height_mm == weak.height_mm
+        and [other.width_mm, other.depth_mm].sorted() == [weak.width_mm, weak.depth_mm].sorted()
+        and can_reach([in_place_of(other, weak), in_place_of(weak, other)], plan, rules)
+    })
+}
+
+// Rates each carton at its load or a little more, except for one, which is crushed and is returned.
+pub fn weakened(edit plan: Plan, rules: Rules, edit rng: random.Rng) -> Carton? {
+  judgment = judge(plan, rules)
+  loads = judgment.loads.on_top
+  plan.cartons = judgment.stack.cartons
+  for at, load in loads {
+    plan.cartons[at].max_load_g = load + [0, 50, 500, 5000][rng.below(4)]
+  }
+
+  weak = try rng.weighted(loads.map(load => F64(load)))
+  plan.cartons[weak].max_load_g = rng.below(loads[weak])
+  plan.cartons[weak]
+}
+
+// Three tiers of ten cartons, each under a sheet. Those at the right are turned.
+fn sheeted_tiers(edit rng: random.Rng) -> Plan {
+  var cartons = List<Carton>()
+  for z in 0..90 by 30 {
+    for at in 0..10 {
+      (x, y, width, depth) = if at < 8 {
+        (at / 4 * 20, at % 4 * 10, 20, 10)
+      } else {
+        (40, at % 2 * 20, 10, 20)
+      }
+
+      cartons.push(carton("c{cartons.size}", x, y, z, width, depth, 20, weight: 100))
+    }
+
+    cartons.push(carton("sheet{z}", 0, 0, z + 20, 50, 40, 10, weight: 1 + rng.below(200)))
+  }
+
+  plan_of(cartons, 50, 40)
+}
+
+test "nothing is left off if the one crushed carton could go on top, or be swapped" (seed: u64) {
+  set_time_limit(120s)
+  var rng = random.new(seed)
+  rules = Rules { ..snug_rules([75, 100][rng.below(2)]), max_height_mm: [90, 110][rng.below(2)] }
+  var plan = sheeted_tiers(edit rng)
+  weak = weakened(edit plan, rules, edit rng) else panic("some carton has a load")
+  if not can_top_or_swap(weak, plan, rules) { return }
+
+  report = check(plan, rules, with_steps: true)
+  if report.fix is not none { return }
+  restack = report.restack else panic("no steps")
+  expect restack.left_off == []
+  expect_sound(restack, plan, rules)
+}
