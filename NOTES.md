@@ -1,7 +1,10 @@
 # Notes
 
 ## Open questions
-None.
+1. Keeping every carton when one is crushed can clash with answering in 10 seconds. If the others
+   can only go back while the weak one balances them, each of thousands of places on top needs its
+   own search for an order. Those stop after a few seconds, so on a large pallet a carton may then
+   be left off though some place would do. Would you rather wait?
 
 ## Rules that must always hold
 1. The weight reaching the pallet equals the cartons' total weight, to the gram.
@@ -90,6 +93,10 @@ None.
 - The best restack has the fewest cartons left off, whatever they weigh, then the fewest taken off,
   then the fewest in a new place. Places are chosen as for a single move. The search may miss the
   best.
+- If the only fault is one crushed carton, and safe steps that just put it on top, or just swap it
+  with one of the same size, end in a pass, nothing is left off. "On top" is any place that a single
+  move would try with nothing above it, even on the deck. In a swap each takes exactly the other's
+  space, with a quarter turn if it needs one.
 - No carton is left off that one more step, to a place that a single move would try, could add with
   a pass. If none can stay, the steps end with an empty pallet.
 - No carton is taken off just to be put back, unless the other steps need that.

@@ -7,7 +7,7 @@ import ./placing { put, put_home, put_in_first }
 import ./plan { Carton }
 import ./route { Route, find_route, least_cost }
 import ./search { rank }
-import ./spots { Spot, Touch, find_heights, find_open_spots, find_spots, finest_grid_mm }
+import ./spots { Spot, Touch, find_spots, find_top_spots }
 import ./stack { Stack }
 
 // The work that may go on better places. Every carton that's left off is tried whatever it takes.
@@ -49,9 +49,7 @@ fn put_on_top(carton: Carton, site: Judgment, edit job: Job) -> Judgment? {
   }
 
   forecast = Forecast(carton, site)
-  var spots = find_heights(carton, site.stack, job.rules).flat_map(
-    z_mm => find_open_spots(carton, site.stack, job.rules, z_mm, finest_grid_mm, edit job.work)
-  )
+  var spots = find_top_spots(carton, site.stack, job.rules, edit job.work)
   spots.retain(spot => forecast.could_work(spot))
   spots.sort_by(spot => rank(spot, carton))
   put_in_first(spots, carton, site, edit job)

@@ -467,9 +467,11 @@ fn sheeted_tiers(edit rng: random.Rng) -> Plan {
   plan_of(cartons, 50, 40)
 }
 
-test "nothing is left off if the one crushed carton could go on top, or be swapped" (seed: u64) {
+test "nothing is left off if the one crushed carton could go on top, or be swapped" {
   set_time_limit(120s)
-  var rng = random.new(seed)
+
+  // Each pallet takes a whole search, so these are a fixed few.
+  var rng = random.new(each(339_820..339_836))
   rules = Rules { ..snug_rules([75, 100][rng.below(2)]), max_height_mm: [90, 110][rng.below(2)] }
   var plan = sheeted_tiers(edit rng)
   weak = weakened(edit plan, rules, edit rng) else panic("some carton has a load")

@@ -8,6 +8,7 @@ import ./judging { Judgment, judge }
 import ./laws { can_be_judged }
 import ./order { stripped }
 import ./plan { Plan, Rules }
+import ./relieving { relieving_route }
 import ./rework { reworked }
 import ./route { Cost, Route, find_route, least_cost }
 import ./steps { Steps, is_restack }
@@ -44,12 +45,20 @@ pub fn find_restack(plan: Plan, rules: Rules) -> Steps? {
   }
 
   var job = Job(plan, rules)
-  route = finished_off(try best_route(edit job), edit job)
+  route = try best_route(edit job)
   if not is_restack(route.steps, plan, rules) { panic("the search proposed unsafe steps") }
   route.steps
 }
 
 fn best_route(edit job: Job) -> Route? {
+  found = searched_route(edit job).map(route => finished_off(route, edit job))
+  if found is some(route) and route.cost.left_off == 0 { return found }
+
+  whole = relieving_route(edit job) else return found
+  finished_off(whole, edit job)
+}
+
+fn searched_route(edit job: Job) -> Route? {
   var search = Search { given: job.judge(job.plan.cartons), drafts: List.filled(draft_count, none) }
   rounds = base_rounds + rounds_per_carton * job.plan.cartons.size
   for round in 0..rounds {

@@ -70,6 +70,12 @@ pub fn find_open_spots(
   spots
 }
 
+// Lists all those that have nothing above them.
+pub fn find_top_spots(carton: Carton, rest: Stack, rules: Rules, edit work: Int) -> List<Spot> {
+  find_heights(carton, rest, rules)
+    .flat_map(z_mm => find_open_spots(carton, rest, rules, z_mm, finest_grid_mm, edit work))
+}
+
 // Returns the heights that aren't too high for the carton, and have enough bare surface to hold it.
 pub fn find_heights(carton: Carton, rest: Stack, rules: Rules) -> List<Distance> {
   var surfaces = rest.cartons.map(each => (each.block().z.to, each.block().footprint().area()))
