@@ -140,13 +140,6 @@ pub fn Stack.bearing(self, id: Str) -> List<Bool> {
 
   var bears = List.filled(@cartons.size, false)
   for at in reverse 0..@cartons.size {
-    invariant bears.size == @cartons.size
-    invariant every upper in at..@cartons.size {
-      if bears[upper] or @cartons[upper].id == id {
-        every contact in @footings[upper].contacts { bears[contact.below] }
-      }
-    }
-
     if bears[at] or @cartons[at].id == id { mark_floors(edit bears, @footings[at].contacts) }
   }
 

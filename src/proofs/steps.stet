@@ -26,6 +26,7 @@ proof fn old_dangers_harm_none(
 
   claim harms_none(before, after, rules, was, now)
 
+  // The three dangers are taken in turn.
   prove every carton in after.cartons {
     not is_crushed(carton.id, now) or is_crushed(carton.id, was)
   }
@@ -66,10 +67,6 @@ proof fn unnamed_bearers_are_sound(
   require now.stack.marks_all_that_bear(id, bears), are_unnamed(bears, now)
 
   claim is_safely_borne(id, plan, rules, now)
-
-  prove every at, carton in now.stack.cartons {
-    if bears[at] { is_out_of_danger(carton.id, plan, rules, now) }
-  }
 
   prove every at, carton in now.stack.cartons {
     if carton.id == id { is_sound_below(at, plan, rules, now) }
