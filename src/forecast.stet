@@ -93,16 +93,24 @@ pub fn Forecast.new(carton: Carton, rest: Judgment, may_weigh_down: Bool = false
 pub fn Forecast.needs_prop(self) -> Bool { not @props.is_empty() }
 
 pub fn Forecast.could_work(self, spot: Spot) -> Bool {
+  @props.all(need => need.is_met_by(spot))
+    and not @is_above_full_bridge(spot)
+    and @watched.all(watched => @could_spare(watched, spot))
+}
+
+fn Need.is_met_by(self, spot: Spot) -> Bool {
+  spot.roofs.any(roof => @helps[roof.at] and roof.patch.area() >= @least_mm2)
+}
+
+// A place under another carton may take load off the bridge as well.
+fn Forecast.is_above_full_bridge(self, spot: Spot) -> Bool {
+  spot.roofs.is_empty() and shared_by(spot.floors, floor => @full_bridges[floor.at]) is not none
+}
+
+fn Forecast.could_spare(self, watched: Watched, spot: Spot) -> Bool {
   // Each contact that the move adds is rounded too.
   rounding_g = F64(spot.floors.size + spot.roofs.size)
-  @props.all(
-    need => spot.roofs.any(roof => need.helps[roof.at] and roof.patch.area() >= need.least_mm2)
-  )
-    and @watched.all(
-      watched => @added_load(watched, spot) <= watched.room_g + watched.rounding_g + rounding_g
-    )
-    and not (spot.roofs.is_empty()
-      and shared_by(spot.floors, floor => @full_bridges[floor.at]) is not none)
+  @added_load(watched, spot) <= watched.room_g + watched.rounding_g + rounding_g
 }
 
 fn Forecast.added_load(self, watched: Watched, spot: Spot) -> F64 {
