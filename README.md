@@ -174,11 +174,13 @@ every call.
   one more step could add, that none is handled for nothing, and which are said to go back where
   they were. On random pallets, the steps are followed one by one and compared with trying every
   order.
+- That nothing is left off where the one crushed carton could go on top or be swapped. This is
+  compared with trying every place on top and every swap.
 - How a bridge divides its load for tipping, and that the division adds up when the load is over its
   contacts. On random leaning stacks, each tower that stands by itself is compared with its center
   of weight, and each pass with a linear program for whether the stack can stand.
 - That the search finds a move if there's one on its grid (see NOTES.md), and which it prefers. On
-  small random pallets, it's compared with trying every place. Its shortcuts for crushing and for
+  small random pallets, it's compared with trying every place. Its shortcuts for crushing, props and
   counterweights are compared with the full judgment.
 - That the check of a move accepts every safe one, since the proofs would allow it to refuse them
   all. Each move on the grid is compared with a plain model.
@@ -187,6 +189,7 @@ every call.
   off center, and at a move's two ends. These are compared with a plain model.
 - That the order of the cartons doesn't matter, which reason a refusal gives, and that no input
   within the ranges makes `check` panic.
+- That a second `--rules`, or a rule that's misspelled or written twice, is refused.
 - Reading and writing JSON, where ranges and names are checked at run time, and the wording.
 
 ## How good a restack is
@@ -199,6 +202,14 @@ amount of work, so a plan always gets the same steps, but **it may miss the best
 - Where many cartons balance each other, it gives up on finding an order after a while. It may then
   miss safe steps, or add a carton as the last step when it could have gone earlier.
 
+If the only fault is one crushed carton, and safe steps that just put it on top, or just swap it with
+one of the same size, end in a pass, **nothing is left off**. That has three limits:
+- The places on top are those that a single move would try (see NOTES.md).
+- It may give up on finding an order, as above. And if the others can only go back while the weak
+  carton balances them, it tries places on top for just a few seconds.
+- It says nothing of two faults. With two weak cartons in the bottom of six tiers under sheets, 152
+  of 294 cartons are left off.
+
 These are the results on 20 full mixed pallets for each row, from slow/measure.stet. Each has 11
 products in a careless order, under a height limit just above its top, with soap that must be kept
 from food. Cartons of the `same` size fill every space from 60 up, `modular` ones go in steps of
@@ -206,18 +217,18 @@ from food. Cartons of the `same` size fill every space from 60 up, `modular` one
 
 | Cartons | Sizes | Support | Steps found | None left off | Left off | Taken off | In a new place | Slowest |
 |-|-|-|-|-|-|-|-|-|
-| 25 | same | 75% | 19 of 19 | 19 | 0.0 | 6.5 | 5.8 | 1.7 s |
-| 25 | modular | 75% | 20 of 20 | 20 | 0.0 | 11.4 | 9.1 | 2.1 s |
-| 25 | odd | 75% | 20 of 20 | 20 | 0.0 | 9.4 | 8.1 | 1.4 s |
-| 25 | odd | 50% | 20 of 20 | 20 | 0.0 | 10.4 | 9.7 | 1.5 s |
-| 60 | same | 75% | 20 of 20 | 0 | 2.7 | 16.4 | 10.2 | 2.1 s |
-| 60 | modular | 75% | 20 of 20 | 19 | 0.1 | 34.0 | 28.1 | 2.2 s |
-| 60 | odd | 75% | 20 of 20 | 19 | 0.2 | 33.1 | 30.1 | 1.7 s |
-| 60 | odd | 50% | 20 of 20 | 20 | 0.0 | 36.1 | 32.6 | 1.9 s |
-| 100 | same | 75% | 20 of 20 | 0 | 6.3 | 38.4 | 17.8 | 2.1 s |
-| 100 | modular | 75% | 20 of 20 | 18 | 0.3 | 57.6 | 50.6 | 2.2 s |
-| 100 | odd | 75% | 20 of 20 | 19 | 0.1 | 54.5 | 48.3 | 1.6 s |
-| 100 | odd | 50% | 19 of 20 | 15 | 0.4 | 62.2 | 57.8 | 2.2 s |
+| 25 | same | 75% | 19 of 19 | 19 | 0.0 | 6.5 | 5.8 | 0.9 s |
+| 25 | modular | 75% | 20 of 20 | 20 | 0.0 | 11.4 | 8.9 | 1.0 s |
+| 25 | odd | 75% | 20 of 20 | 20 | 0.0 | 9.4 | 8.1 | 0.8 s |
+| 25 | odd | 50% | 20 of 20 | 20 | 0.0 | 10.4 | 9.7 | 0.7 s |
+| 60 | same | 75% | 20 of 20 | 0 | 2.7 | 16.4 | 10.2 | 1.0 s |
+| 60 | modular | 75% | 20 of 20 | 19 | 0.1 | 34.0 | 28.1 | 1.0 s |
+| 60 | odd | 75% | 20 of 20 | 19 | 0.2 | 33.0 | 30.1 | 0.8 s |
+| 60 | odd | 50% | 20 of 20 | 20 | 0.0 | 36.1 | 32.6 | 0.9 s |
+| 100 | same | 75% | 20 of 20 | 0 | 6.3 | 38.4 | 17.8 | 1.0 s |
+| 100 | modular | 75% | 20 of 20 | 18 | 0.3 | 58.1 | 51.5 | 1.2 s |
+| 100 | odd | 75% | 20 of 20 | 19 | 0.1 | 54.3 | 48.1 | 1.0 s |
+| 100 | odd | 50% | 19 of 20 | 15 | 0.4 | 62.2 | 57.8 | 1.3 s |
 
 ## Speed
 A verdict on 2,160 cartons takes about 10 ms. The search for a move took under 2 s on mixed pallets
@@ -230,3 +241,20 @@ it took from 9 s, for one crushed carton, to 86 s and 830 MB, with half of them 
 
 Rounding the steps adds under 0.1 s on average for 100 cartons. On 2,160 cartons of 97 mm, it took a
 restack of 4,000 steps from 94 s to 186 s.
+
+These pallets have sheets of 1200 by 1000 mm. They, and the table above, were timed on a machine
+that's about twice as fast as the one for this section's other figures.
+
+| Pallet | Cartons | Time | With `--steps` | Left off |
+|-|-|-|-|-|
+| Tiers of 48 cartons of 500 g, each under a sheet, with one crushed at the bottom | 294 | 0.03 s | 0.9 s | none |
+| The same, with no room on top, so that it has to be swapped | 294 | 0.03 s | 0.8 s | none |
+| The same, with 20 tiers | 980 | 0.6 s | 6.7 s | none |
+| The same, with 44 tiers | 2,156 | 5.8 s | 55 s | none |
+| Such tiers, with all but the sheets rated 400 g | 100 | 0.01 s | 1.2 s | 15 |
+| A sheet on a started layer, over one full layer | 91 | 0.1 s | 0.9 s | the sheet |
+| The same, over four full layers | 341 | 0.1 s | 1.0 s | the sheet |
+| The same, with an 1100 by 700 mm carton in the sheet's place | 341 | 0.2 s | 1.1 s | that carton |
+
+On about 1,600 generated pallets of up to 400 cartons, with a sheet or a wide carton on a started
+layer, the slowest check took 1.2 s. With `--steps`, the slowest of 340 took 1.3 s.
