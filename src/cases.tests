@@ -4,8 +4,8 @@ import ./samples { carton, plan_of, snug_rules }
 import ../stack_check { check }
 import ../wording { instructions }
 
-fn told(plan: Plan, rules: Rules) -> Text {
-  instructions(check(plan, rules, with_steps: true)).join("\n")
+fn told(plan: Plan, rules: Rules, with_steps: Bool = true) -> Text {
+  instructions(check(plan, rules, with_steps)).join("\n")
 }
 
 test "a buried carton is pushed in, and the one on it goes back where it was" {
@@ -301,5 +301,104 @@ test "the carton that steadies a tray goes on before the one that would fall wit
     3. Put cans onto tray, 30 cm in from the left edge and flush with the front edge of the pallet.
     4. Put rice onto tray, flush with the left edge and flush with the front edge of the pallet.
     Then it passes: 4 cartons, 44 kg.
+    """
+}
+
+test "a load that's off center is moved just far enough toward the middle" {
+  rules = Rules { ..snug_rules(75), max_off_center_mm: 150 }
+  cartons = [carton("cans", 0, 250, 0, 400, 300, 200, weight: 12000, max_load: 90000)]
+
+  expect told(plan_of(cartons, 1200, 800), rules, with_steps: false) == """
+    RESTACK: 1 carton, 12 kg
+    - cans pulls the load to the left: it's 400 mm off center, limit 150 mm.
+    Fix: move cans onto the deck, 25 cm in from the left edge and 25 cm in from the front edge of the pallet.
+    """
+}
+
+test "a prop may give just enough support" {
+  rules = Rules { ..snug_rules(75), max_off_center_mm: 400 }
+  cartons = [
+    carton("post", 0, 0, 0, 410, 300, 200, weight: 9000, max_load: 90000),
+    carton("shelf", 0, 0, 200, 800, 300, 50, weight: 1000, max_load: 30000),
+    carton("rice", 0, 0, 250, 400, 300, 150, weight: 5000, max_load: 40000),
+    carton("spare", 1000, 0, 0, 190, 300, 200, weight: 3000, max_load: 40000),
+  ]
+
+  expect told(plan_of(cartons, 1200, 300), rules, with_steps: false) == """
+    RESTACK: 4 cartons, 18 kg
+    - shelf has 51% of its base supported, and needs 75%.
+    Fix: move spare onto the deck, under shelf, 61 cm in from the left edge and flush with the front edge of the pallet.
+    """
+}
+
+test "a carton is moved to where it holds down the shelf that it was tipping" {
+  rules = Rules { ..snug_rules(60), max_off_center_mm: 150 }
+  cartons = [
+    carton("base", 0, 0, 0, 400, 400, 200, weight: 10000, max_load: 90000),
+    carton("shelf", 150, 0, 200, 400, 400, 100, weight: 1000, max_load: 30000),
+    carton("beans", 450, 0, 300, 100, 200, 100, weight: 9000, max_load: 90000),
+    carton("peas", 450, 200, 300, 100, 200, 100, weight: 9100, max_load: 90000),
+  ]
+
+  expect told(plan_of(cartons, 600, 400), rules, with_steps: false) == """
+    RESTACK: 4 cartons, 29.1 kg
+    - shelf would tip: its weight and load aren't over what it stands on.
+    Fix: move beans onto shelf, 25 cm in from the left edge and flush with the front edge of the pallet.
+    """
+}
+
+test "a carton comes out from under a lid, to a place that only works in millimeters" {
+  rules = Rules { ..snug_rules(75), max_off_center_mm: 150 }
+  cartons = [
+    carton("beans", 0, 0, 0, 400, 300, 200, weight: 12000, max_load: 90000),
+    carton("eggs", 400, 0, 0, 200, 300, 200, weight: 2000, max_load: 0),
+    carton("soup", 600, 0, 0, 403, 300, 200, weight: 12000, max_load: 90000),
+    carton("lid", 0, 0, 200, 1000, 300, 50, weight: 5000, max_load: 0),
+  ]
+
+  expect told(plan_of(cartons, 1203, 300), rules, with_steps: false) == """
+    RESTACK: 4 cartons, 31 kg
+    - eggs is crushed under lid: it carries 1 kg, limit 0 kg.
+    Fix: move eggs from under lid onto the deck, 1003 mm in from the left edge and flush with the front edge of the pallet.
+    """
+}
+
+test "a crushed carton under a sheet is swapped with one on top" {
+  rules = Rules { ..snug_rules(100), max_off_center_mm: 150, max_height_mm: 405 }
+  cartons = [
+    carton("beans", 0, 0, 0, 400, 300, 200, weight: 6000, max_load: 90000),
+    carton("cereal", 400, 0, 0, 400, 300, 200, weight: 3000, max_load: 1000),
+    carton("sheet", 0, 0, 200, 800, 300, 5, weight: 400, max_load: 90000),
+    carton("rice", 0, 0, 205, 400, 300, 200, weight: 5000, max_load: 40000),
+    carton("soup", 400, 0, 205, 400, 300, 200, weight: 6000, max_load: 90000),
+  ]
+
+  expect told(plan_of(cartons, 800, 300), rules) == """
+    RESTACK: 5 cartons, 20.4 kg
+    - cereal is crushed under sheet: it carries 5.7 kg, limit 1 kg.
+    Steps:
+    1. Take off rice.
+    2. Take off soup.
+    3. Take off sheet.
+    4. Take off cereal.
+    5. Put soup onto the deck, 40 cm in from the left edge and flush with the front edge of the pallet.
+    6. Put sheet back where it was.
+    7. Put rice back where it was.
+    8. Put cereal onto sheet, 40 cm in from the left edge and flush with the front edge of the pallet.
+    Then it passes: 5 cartons, 20.4 kg.
+    """
+}
+
+test "a restack may keep no carton at all" {
+  rules = Rules { ..snug_rules(75), max_off_center_mm: 150 }
+  cartons = [carton("crate", 0, 0, 0, 650, 400, 200, weight: 20000, max_load: 90000)]
+
+  expect told(plan_of(cartons, 600, 400), rules) == """
+    RESTACK: 1 carton, 20 kg
+    - crate overhangs the right edge by 50 mm, limit 0 mm.
+    Steps:
+    1. Take off crate.
+    Then it passes: 0 cartons, 0 kg.
+    Left for another pallet: crate (20 kg).
     """
 }

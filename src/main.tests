@@ -52,6 +52,35 @@ test "--loads lists what each carton carries" with scenarios {
   })
 }
 
+test "--loads shows a share that crosses the contact gap" with scenarios {
+  cartons = [
+    carton("beans", 0, 0, 0, 400, 300, 200, weight: 12000, max_load: 90000),
+    carton("soup", 400, 0, 0, 400, 300, 197, weight: 10000, max_load: 2250),
+    carton("rice", 100, 0, 200, 400, 300, 150, weight: 6000, max_load: 40000),
+    carton("tea", 100, 0, 350, 400, 300, 100, weight: 3000, max_load: 5000),
+  ]
+
+  with_tool(() => {
+    write_file(
+      "gap",
+      `{"goods": ["food"], "min_support_percent": 75, "max_overhang_mm": 0, `
+        + `"max_off_center_mm": 150, "contact_gap_mm": 3}`,
+    )
+
+    plan = json.encode(plan_of(cartons, 800, 300))
+    expect run_command("--rules gap --loads -", input: plan) == CommandResult {
+      stdout: """
+        PASS: 4 cartons, 31 kg
+        beans carries 6.75 kg of 90 kg, and bears on the pallet.
+        soup carries 2.25 kg of 2.25 kg, and bears on the pallet.
+        rice carries 3 kg of 40 kg, and bears on beans (6.75 kg) and soup (2.25 kg).
+        tea carries 0 kg of 5 kg, and bears on rice (3 kg).
+
+        """,
+    }
+  })
+}
+
 test "--json prints the whole report" with scenarios {
   with_tool(() => {
     run = run_command("--rules rules crushed --json")
@@ -149,6 +178,18 @@ test "input that can't be judged gets a reason and no verdict" with scenarios {
     write_file("typo", rules.replace("never_above", "never_abov"))
     expect run_command("--rules typo sound")
       == refusal("in the rules: line 9: never_abov isn't allowed here. Did you mean never_above?")
+  })
+}
+
+test "two cartons that overlap by a millimeter are refused" with scenarios {
+  cartons = [
+    carton("beans", 0, 0, 0, 400, 300, 200, weight: 12000, max_load: 90000),
+    carton("rice", 399, 0, 0, 400, 300, 150, weight: 5000, max_load: 40000),
+  ]
+
+  with_tool(() => {
+    write_file("overlap", json.encode(plan_of(cartons, 800, 300)))
+    expect run_command("--rules rules overlap") == refusal("beans and rice take up the same space")
   })
 }
 
