@@ -1,5 +1,6 @@
 import ./plan { KeepApart }
 import ./samples { carton, loaded_tray, move_to, plan_of, snug_rules }
+import ../slow/pallets { full_pallet }
 
 test "a buried carton is dug out and pushed in, and the rest go back where they were" {
   expect find_restack(loaded_tray(), snug_rules(60)) == Steps {
@@ -51,4 +52,18 @@ test "cartons that hold each other in place are left alone, and the rest are res
 
   expect find_restack(plan_of(cartons), rules)
     == Steps { take_off: ["beans", "rice"], put_back: [] }
+}
+
+fn work_for(plan: Plan, rules: Rules) -> Int {
+  var job = Job(plan, rules)
+  _ = best_route(edit job)
+  job.work
+}
+
+// If a change alters these counts, it may alter the steps for other pallets too.
+test "the search counts its work exactly as recorded here" {
+  set_time_limit(120s)
+  (plan, rules) = full_pallet(25, :odd, 75, 0)
+  expect work_for(plan, rules) == 9_006_916
+  expect work_for(loaded_tray(), snug_rules(60)) == 170_691
 }
