@@ -5,6 +5,7 @@ import ../src/plan { Carton, KeepApart, NeverAbove, Pallet, Plan, Rules }
 import ../src/spots { find_heights, find_open_spots }
 import ../src/stack { Stack }
 import ../src/tipping { tips_unloaded }
+import ../src/work { Work }
 
 table Product | goods: Str | width_mm: Int | depth_mm: Int | height_mm: Int | weight_g: Int
     | max_load_g: Int {
@@ -103,7 +104,7 @@ fn shrunk(carton: Carton) -> Carton {
 
 fn lowest_place(carton: Carton, plan: Plan, rules: Rules) -> Carton? {
   stack = Stack(plan, rules.contact_gap_mm)
-  var work = 0
+  var work = Work()
   inside = Rules { ..rules, max_overhang_mm: 0, max_off_center_mm: 1000 }
   for z_mm in find_heights(carton, stack, rules).sorted() {
     places = find_open_spots(carton, stack, inside, z_mm, 100, edit work)

@@ -9,14 +9,12 @@ import ./route { Route, find_route, least_cost }
 import ./search { rank }
 import ./spots { Spot, Touch, find_spots, find_top_spots }
 import ./stack { Stack }
-
-// The work that may go on better places. Every carton that's left off is tried whatever it takes.
-const placing_work = 3_000_000
+import ./work { better_places_budget }
 
 // Each change lowers the cost, so this ends.
 pub fn finished_off(take found: Route, edit job: Job) -> Route {
   var route = found
-  stops_at = job.work + placing_work
+  stops_at = job.work.spent + better_places_budget
   loop {
     cost = route.cost
     for carton in job.missing_from(route.finished.cartons) {
@@ -24,7 +22,7 @@ pub fn finished_off(take found: Route, edit job: Job) -> Route {
     }
 
     for carton in route.finished.cartons.filter(each => not job.is_home(each)) {
-      if job.work > stops_at { break }
+      if job.work.spent > stops_at { break }
       if with_better_place(carton.id, route, stops_at, edit job) is some(better) { route = better }
     }
 
@@ -70,7 +68,7 @@ fn with_better_place(id: Str, route: Route, stops_at: Int, edit job: Job) -> Rou
   spots.retain(spot => rank(spot, carton) < rank_now and forecast.could_work(spot))
   spots.sort_by(spot => rank(spot, carton))
   for spot in spots {
-    if job.work > stops_at { break }
+    if job.work.spent > stops_at { break }
     placed = spot.move.place(carton)
     if not forecast.seesaws.all(seesaw => seesaw.could_level(spot, placed, rest)) { continue }
     after = put(placed, rest, edit job) else continue

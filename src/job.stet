@@ -3,21 +3,20 @@ import ./judging { Judgment, judge }
 import ./moves { Move }
 import ./plan { Carton, Plan, Rules }
 import ./stack { Stack }
+import ./work { Work }
 
 pub type Job {
   // From the bottom up, so that the order that the cartons were listed in leaves no trace.
   pub readonly plan: Plan,
   pub readonly rules: Rules,
   homes: Map<Text, Carton>,
-  // The search stops by this and not by the clock, so that every machine gives the same answer.
-  // It's a rough measure of time, at about a quarter of a microsecond each.
-  pub work: Int,
+  pub work: Work,
 }
 
 pub fn Job.new(plan: Plan, rules: Rules) -> Job {
   cartons = Stack(plan, rules.contact_gap_mm).cartons
   homes = Map<Text, Carton>.of(cartons, carton => (carton.id, carton))
-  Job { plan: Plan { pallet: plan.pallet, cartons }, rules, homes, work: 0 }
+  Job { plan: Plan { pallet: plan.pallet, cartons }, rules, homes, work: Work() }
 }
 
 // Returns the carton as it is in the plan as given.
@@ -44,8 +43,9 @@ pub fn Job.missing_from(self, cartons: [Carton]) -> List<Carton> {
   @plan.cartons.filter(carton => not ids.has(carton.id))
 }
 
+// Each call counts as work, so adding or removing one can change the steps. See work.stet.
 pub fn Job.judge(edit self, take cartons: List<Carton>) -> Judgment {
-  @work += cartons.size + cartons.size * cartons.size / 100
+  @work.add_judgment(cartons.size)
   judge(Plan { pallet: @plan.pallet, cartons }, @rules)
 }
 

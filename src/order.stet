@@ -5,9 +5,7 @@ import ./job { Job, piled_on }
 import ./judging { Judgment }
 import ./plan { Carton }
 import ./steps { Steps, bearer_in_danger, newly_in_danger }
-
-// The work that may go on other orders after the first dead end.
-const backtracking_work = 400_000
+import ./work { backtracking_budget }
 
 // No safe order was found. `blamed` are the cartons piled on those that a step would endanger.
 pub data Stuck { blamed: Set<Text> }
@@ -97,7 +95,7 @@ fn Queue.finish(edit self, faults: [Fault], edit job: Job) -> List<Size> fails S
 
       // If this carton had no part in it, the same would happen whichever one went next.
       if not stuck.blamed.has(@cartons[at].id) { fail stuck }
-      if not @dead_ends.is_empty() and job.work > @gives_up_at { fail stuck }
+      if not @dead_ends.is_empty() and job.work.spent > @gives_up_at { fail stuck }
       blamed.add_all(stuck.blamed)
       tried.push(at)
       if @could_get_on(blamed, tried) { continue } else { break }
@@ -107,7 +105,7 @@ fn Queue.finish(edit self, faults: [Fault], edit job: Job) -> List<Size> fails S
     return rest
   }
 
-  if @dead_ends.is_empty() { @gives_up_at = job.work + backtracking_work }
+  if @dead_ends.is_empty() { @gives_up_at = job.work.spent + backtracking_budget }
   was_done = @positions_of(blamed).map(at => (at, @is_done[at]))
   @dead_ends.push(DeadEnd { stuck: Stuck { blamed }, was_done })
   fail Stuck { blamed }
@@ -116,7 +114,7 @@ fn Queue.finish(edit self, faults: [Fault], edit job: Job) -> List<Size> fails S
 // The same, once a step is marked as done that may not be safe. `faults` are from before it.
 fn Queue.finish_after(edit self, step: Size, faults: [Fault], edit job: Job) -> List<Size>
     fails Stuck {
-  job.work += @dead_ends.size / 8 + @cartons.size / 2
+  job.work.add_step_trial(@dead_ends.size, @cartons.size)
   for end in @dead_ends {
     if end.was_done.all(((at, was)) => @is_done[at] == was) { fail end.stuck }
   }

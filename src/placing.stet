@@ -10,7 +10,7 @@ import ./tipping { tips_unloaded }
 
 pub fn put_home(carton: Carton, site: Judgment, edit job: Job) -> Judgment? {
   stack = site.stack
-  job.work += 1 + stack.cartons.size / 32
+  job.work.add_home_check(stack.cartons.size)
   block = carton.block()
   if stack.cartons.any(other => other.block().overlaps(block)) { return none }
 
@@ -32,7 +32,7 @@ pub fn put_in_first(spots: [Spot], carton: Carton, site: Judgment, edit job: Job
 // The carton's place has to be free.
 pub fn put(placed: Carton, site: Judgment, edit job: Job) -> Judgment? {
   cartons = site.stack.cartons
-  job.work += 1 + cartons.size / 16
+  job.work.add_place_check(cartons.size)
   if not cartons.all(other => may_be_neighbors(placed, other, job.rules)) { return none }
   if tips_unloaded(placed, site.stack) { return none }
 

@@ -143,7 +143,7 @@ fn put_elsewhere(
   edit job: Job,
   edit rng: Rng,
 ) -> Judgment? {
-  job.work += site.stack.cartons.size
+  job.work.add_height_listing(site.stack.cartons.size)
   var heights = find_heights(carton, site.stack, rules)
   if heights.is_empty() { return none }
   match style.aim {

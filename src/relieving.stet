@@ -9,10 +9,7 @@ import ./plan { Carton }
 import ./route { Route, find_route }
 import ./search { rank }
 import ./spots { find_top_spots }
-
-// The work that may go on places on top that pass, but have no safe order. The first place has one,
-// unless the other cartons need this one to balance them as they go back.
-const stuck_work = 9_000_000
+import ./work { stuck_places_budget }
 
 // The route leaves nothing off.
 pub fn relieving_route(edit job: Job) -> Route? {
@@ -36,10 +33,10 @@ fn put_on_top(weak: Carton, edit job: Job) -> Route? {
     placed = spot.move.place(weak)
     if not forecast.seesaws.all(seesaw => seesaw.could_level(spot, placed, rest)) { continue }
     after = put(placed, rest, edit job) else continue
-    work_before = job.work
+    work_before = job.work.spent
     if route_if_passes(after, edit job) is some(route) { return route }
-    wasted_work += job.work - work_before
-    if wasted_work > stuck_work { break }
+    wasted_work += job.work.spent - work_before
+    if wasted_work > stuck_places_budget { break }
   }
 
   none

@@ -12,9 +12,9 @@ import ./relieving { relieving_route }
 import ./rework { reworked }
 import ./route { Cost, Route, find_route, least_cost }
 import ./steps { Steps, is_restack }
+import ./work { search_budget }
 
-// The search stops at whichever comes first. This much work takes about two seconds.
-const max_work = 9_000_000
+// The search stops after this many rounds, unless its budget of work is spent first.
 const base_rounds = 1000
 const rounds_per_carton = 200
 
@@ -62,7 +62,7 @@ fn searched_route(edit job: Job) -> Route? {
   var search = Search { given: job.judge(job.plan.cartons), drafts: List.filled(draft_count, none) }
   rounds = base_rounds + rounds_per_carton * job.plan.cartons.size
   for round in 0..rounds {
-    progress = max(F64(job.work) / F64(max_work), F64(round) / F64(rounds))
+    progress = max(F64(job.work.spent) / F64(search_budget), F64(round) / F64(rounds))
     if progress >= 1.0 { break }
 
     // Half of the drafts are dropped after each quarter of the search.

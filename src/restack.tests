@@ -57,10 +57,10 @@ test "cartons that hold each other in place are left alone, and the rest are res
 fn work_for(plan: Plan, rules: Rules) -> Int {
   var job = Job(plan, rules)
   _ = best_route(edit job)
-  job.work
+  job.work.spent
 }
 
-// If a change alters these counts, it may alter the steps for other pallets too.
+// If a change alters these counts, it may alter the steps for other pallets too. See work.stet.
 test "the search counts its work exactly as recorded here" {
   set_time_limit(120s)
   (plan, rules) = full_pallet(25, :odd, 75, 0)

@@ -6,6 +6,7 @@ import ./judging { height_fault, is_held_enough }
 import ./moves { Move }
 import ./plan { Carton, Distance, Offset, Pallet, Rules }
 import ./stack { Stack }
+import ./work { Work, comparisons_for_positions, comparisons_for_row }
 
 // Positions are tried every 10 mm, or in 300 steps across a surface that's longer than 3 m.
 pub const finest_grid_mm = 10
@@ -47,14 +48,13 @@ pub fn find_spots(carton: Carton, rest: Stack, rules: Rules, must_bear: Bool) ->
 }
 
 // Lists those at one height that have nothing above them. The grid may be coarser than usual.
-// `work` is as in job.stet.
 pub fn find_open_spots(
   carton: Carton,
   rest: Stack,
   rules: Rules,
   z_mm: Distance,
   grid_mm: Int,
-  edit work: Int,
+  edit work: Work,
 ) -> List<Spot> {
   neighbors = neighbors_in(rest)
   level = Level {
@@ -65,13 +65,13 @@ pub fn find_open_spots(
 
   var spots = List<Spot>()
   lean = Lean.of(rest.cartons, rest.pallet)
-  effort = level.add_spots(edit spots, carton, lean, rest.pallet, rules, false)
-  work += rest.cartons.size / 2 + effort / 64 + 2 * spots.size
+  comparisons = level.add_spots(edit spots, carton, lean, rest.pallet, rules, false)
+  work.add_spot_listing(rest.cartons.size, comparisons, spots.size)
   spots
 }
 
 // Lists all those that have nothing above them.
-pub fn find_top_spots(carton: Carton, rest: Stack, rules: Rules, edit work: Int) -> List<Spot> {
+pub fn find_top_spots(carton: Carton, rest: Stack, rules: Rules, edit work: Work) -> List<Spot> {
   find_heights(carton, rest, rules)
     .flat_map(z_mm => find_open_spots(carton, rest, rules, z_mm, finest_grid_mm, edit work))
 }
@@ -125,18 +125,18 @@ fn Level.add_spots(
   rules: Rules,
   must_bear: Bool,
 ) -> Int {
-  var effort = 0
+  var comparisons = 0
   for is_turned in [false, true] {
     if is_turned and carton.width_mm == carton.depth_mm { continue }
     start = Move { carton: carton.id, x_mm: carton.x_mm, y_mm: carton.y_mm, z_mm: @z_mm, is_turned }
     placed = start.place(carton)
     (xs, ys) = @balanced_positions(placed, rest, pallet, rules)
-    effort += 16 * (xs.size + ys.size)
+    comparisons += comparisons_for_positions(xs.size + ys.size)
     for x_mm in xs {
       x = Span { from: x_mm, to: x_mm + placed.width_mm }
       if @z_mm > 0 and not @could_hold(x, placed.depth_mm, rules) { continue }
       row = @across(x)
-      effort += 64 + @obstacles.size + 2 * ys.size
+      comparisons += comparisons_for_row(@obstacles.size, ys.size)
       var free_from = Int.min_value()
       for y_mm in ys {
         if y_mm < free_from { continue }
@@ -160,7 +160,7 @@ fn Level.add_spots(
     }
   }
 
-  effort
+  comparisons
 }
 
 // Balance is judged on each axis separately, so it can narrow each list before they're combined.

@@ -56,7 +56,7 @@ test "a prop has to be under a carton" {
 
 test "an open place has nothing above it, however high" {
   rest = Stack(plan_of([carton("air", 0, 0, 900, width: 25)], 600, 400), 0)
-  var work = 0
+  var work = Work()
   lefts = find_open_spots(carton("a", 0, 0, 0), rest, firm_rules(), 0, 70, edit work)
     .map(spot => spot.move.x_mm)
   expect lefts == [70, 100, 140, 200]
