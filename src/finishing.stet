@@ -1,13 +1,12 @@
 // The search only tries a few places for each carton. This goes over its best route, and tries
 // every place that a single move would, for each carton that's left off or is in a new place.
-import ./forecast { Forecast }
 import ./job { Job }
 import ./judging { Judgment }
-import ./placing { put, put_home, put_in_first }
+import ./placing { put, put_home }
 import ./plan { Carton }
 import ./route { Route, find_route, least_cost }
-import ./search { rank }
-import ./spots { Spot, Touch, find_spots, find_top_spots }
+import ./shortlist { Shortlist }
+import ./spots { Spot, Touch }
 import ./stack { Stack }
 import ./work { better_places_budget }
 
@@ -32,13 +31,13 @@ pub fn finished_off(take found: Route, edit job: Job) -> Route {
 
 fn with_added(carton: Carton, route: Route, edit job: Job) -> Route? {
   site = job.judge(route.finished.cartons)
-  after = try put_on_top(carton, site, edit job)
+  after = try put_last(carton, site, edit job)
   placed = after.stack.cartons.first_where(each => each.id == carton.id) else panic("it was put on")
   route.extended(job.move_to(placed), after.stack, edit job)
 }
 
-// `site` passes, and so does the result.
-fn put_on_top(carton: Carton, site: Judgment, edit job: Job) -> Judgment? {
+// Adds the carton in one more step, at home if it can. `site` passes, and so does the result.
+fn put_last(carton: Carton, site: Judgment, edit job: Job) -> Judgment? {
   is_covered = site.stack.cartons.any(other => other.block().is_above(carton.block()))
   if not is_covered
       and put_home(carton, site, edit job) is some(after)
@@ -46,11 +45,11 @@ fn put_on_top(carton: Carton, site: Judgment, edit job: Job) -> Judgment? {
     return after
   }
 
-  forecast = Forecast(carton, site)
-  var spots = find_top_spots(carton, site.stack, job.rules, edit job.work)
-  spots.retain(spot => forecast.could_work(spot))
-  spots.sort_by(spot => rank(spot, carton))
-  put_in_first(spots, carton, site, edit job)
+  for spot in Shortlist.on_top(carton, site, job.rules, edit job.work) {
+    if put(spot.move.place(carton), site, edit job) is some(after) { return after }
+  }
+
+  none
 }
 
 // Every other carton ends where it did.
@@ -62,16 +61,10 @@ fn with_better_place(id: Str, route: Route, stops_at: Int, edit job: Job) -> Rou
     return better
   }
 
-  forecast = Forecast(carton, rest, may_weigh_down: true)
-  var spots = find_spots(carton, rest.stack, job.rules, forecast.needs_prop())
-  rank_now = rank(spot_of(id, route.finished, job), carton)
-  spots.retain(spot => rank(spot, carton) < rank_now and forecast.could_work(spot))
-  spots.sort_by(spot => rank(spot, carton))
-  for spot in spots {
+  now = spot_of(id, route.finished, job)
+  for spot in Shortlist.anywhere(carton, rest, job.rules, better_than: now) {
     if job.work.spent > stops_at { break }
-    placed = spot.move.place(carton)
-    if not forecast.seesaws.all(seesaw => seesaw.could_level(spot, placed, rest)) { continue }
-    after = put(placed, rest, edit job) else continue
+    after = put(spot.move.place(carton), rest, edit job) else continue
     if cheaper_route(after, route, edit job) is some(better) { return better }
   }
 

@@ -98,6 +98,16 @@ pub fn Forecast.could_work(self, spot: Spot) -> Bool {
     and @watched.all(watched => @could_spare(watched, spot))
 }
 
+// Whether the carton could weigh down all those that tip, from this spot.
+pub fn Forecast.could_level_all(self, spot: Spot, carton: Carton, rest: Judgment) -> Bool {
+  @seesaws.all(seesaw => seesaw.could_level(spot, carton, rest))
+}
+
+// Whether it could weigh down at least one, if there are any.
+pub fn Forecast.could_level_one(self, spot: Spot, carton: Carton, rest: Judgment) -> Bool {
+  @seesaws.is_empty() or @seesaws.any(seesaw => seesaw.could_level(spot, carton, rest))
+}
+
 fn Need.is_met_by(self, spot: Spot) -> Bool {
   spot.roofs.any(roof => @helps[roof.at] and roof.patch.area() >= @least_mm2)
 }

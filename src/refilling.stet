@@ -7,7 +7,6 @@ import ./job { Job, piled_on }
 import ./judging { Judgment }
 import ./placing { put_home, put_in_first }
 import ./plan { Carton, Rules, max_mm }
-import ./search { rank }
 import ./spots { Spot, find_heights, find_open_spots, finest_grid_mm }
 
 // Most good places line up with an edge, so most rounds only take this many steps across the deck.
@@ -133,7 +132,9 @@ fn with_leeway(
   Rules { ..rules, max_off_center_mm: limit.to_int_clamped(0, max_mm) }
 }
 
-// If some carton tips, only a place that could weigh it down is taken.
+// This runs in every round, so a Shortlist of every place would be too slow. It lists one height at
+// a time instead, on the style's grid. If some cartons tip, the place need only weigh one of them
+// down, since more cartons are to come.
 fn put_elsewhere(
   carton: Carton,
   site: Judgment,
@@ -157,8 +158,8 @@ fn put_elsewhere(
   var last_resorts = List<Spot>()
   for z_mm in heights {
     var spots = find_open_spots(carton, site.stack, rules, z_mm, style.grid_mm, edit job.work)
-    spots.retain(spot => forecast.could_work(spot) and could_steady(spot, carton, forecast, site))
-    spots.sort_by(spot => rank(spot, carton))
+    spots.retain(spot => forecast.could_work(spot) and forecast.could_level_one(spot, carton, site))
+    spots.sort_by(spot => spot.rank(carton))
     if style.aim is :anywhere { rng.shuffle(edit spots) }
 
     var first_choices = List<Spot>()
@@ -177,11 +178,6 @@ fn put_elsewhere(
   }
 
   put_in_first(last_resorts, carton, site, edit job)
-}
-
-fn could_steady(spot: Spot, carton: Carton, forecast: Forecast, site: Judgment) -> Bool {
-  forecast.seesaws.is_empty()
-    or forecast.seesaws.any(seesaw => seesaw.could_level(spot, spot.move.place(carton), site))
 }
 
 // Returns the point that the carton should be near, if it's to stay with others like it.

@@ -1,14 +1,12 @@
 // The two plain cures for a plan whose only fault is one crushed carton: put it on top, or swap it
 // with one of the same size. The search may miss both, so these are tried one by one.
-import ./forecast { Forecast }
 import ./job { Job, piled_on }
 import ./judging { Judgment }
 import ./moves { Move }
 import ./placing { put }
 import ./plan { Carton }
 import ./route { Route, find_route }
-import ./search { rank }
-import ./spots { find_top_spots }
+import ./shortlist { Shortlist }
 import ./work { stuck_places_budget }
 
 // The route leaves nothing off.
@@ -16,23 +14,16 @@ pub fn relieving_route(edit job: Job) -> Route? {
   given = job.judge(job.plan.cartons)
   [:crushed(fault)] = given.faults[..] else return none
   weak = copy job.home(fault.carton)
-  on_top = put_on_top(weak, edit job)
-  swap = swapped(weak, given, edit job) else return on_top
+  on_top = route_to_top(weak, edit job)
+  swap = route_by_swap(weak, given, edit job) else return on_top
   if on_top is some(route) and route.cost < swap.cost { route } else { swap }
 }
 
-fn put_on_top(weak: Carton, edit job: Job) -> Route? {
+fn route_to_top(weak: Carton, edit job: Job) -> Route? {
   rest = job.judge(job.plan.cartons.filter(carton => carton.id != weak.id))
-  forecast = Forecast(weak, rest, may_weigh_down: true)
-  var spots = find_top_spots(weak, rest.stack, job.rules, edit job.work)
-  spots.retain(spot => forecast.could_work(spot))
-  spots.sort_by(spot => rank(spot, weak))
-
   var wasted_work = 0
-  for spot in spots {
-    placed = spot.move.place(weak)
-    if not forecast.seesaws.all(seesaw => seesaw.could_level(spot, placed, rest)) { continue }
-    after = put(placed, rest, edit job) else continue
+  for spot in Shortlist.on_top(weak, rest, job.rules, edit job.work) {
+    after = put(spot.move.place(weak), rest, edit job) else continue
     work_before = job.work.spent
     if route_if_passes(after, edit job) is some(route) { return route }
     wasted_work += job.work.spent - work_before
@@ -42,7 +33,7 @@ fn put_on_top(weak: Carton, edit job: Job) -> Route? {
   none
 }
 
-fn swapped(weak: Carton, given: Judgment, edit job: Job) -> Route? {
+fn route_by_swap(weak: Carton, given: Judgment, edit job: Job) -> Route? {
   for other in partners_for(weak, given) {
     rest = job.plan.cartons.filter(carton => carton.id != weak.id and carton.id != other.id)
     after = job.judge(rest + [in_place_of(other, weak), in_place_of(weak, other)])

@@ -1,14 +1,13 @@
 // Looks for a single move that fixes a plan. Most of this is quick ways to rule moves out, since
 // judging the whole plan for each one would be too slow.
 import ./faults { Fault }
-import ./forecast { Forecast }
 import ./handling { can_be_made, stands_without }
 import ./judging { Judgment, judge }
 import ./laws { can_be_judged }
 import ./moves { Move, is_fix, is_reachable, is_safe_to_lift, without }
 import ./plan { Carton, Plan, Rules }
 import ./separation { may_be_neighbors }
-import ./spots { Spot, find_spots }
+import ./shortlist { Shortlist }
 import ./tipping { tips_unloaded }
 
 pub fn find_fix(plan: Plan, rules: Rules, judgment: Judgment) -> Move? {
@@ -91,14 +90,8 @@ fn find_fix_by(
   if not is_safe_to_lift(carton.id, judgment, left) { return none }
   if may_weigh_down and not any_tips(left) { return none }
 
-  forecast = Forecast(carton, left, may_weigh_down)
-  var spots = find_spots(carton, left.stack, rules, forecast.needs_prop())
-  spots.retain(spot => forecast.could_work(spot))
-  spots.sort_by(spot => rank(spot, carton))
-
-  for spot in spots {
+  for spot in Shortlist.anywhere(carton, left, rules, may_weigh_down) {
     placed = spot.move.place(carton)
-    if not forecast.seesaws.all(seesaw => seesaw.could_level(spot, placed, left)) { continue }
     if not rest.cartons.all(other => may_be_neighbors(placed, other, rules)) { continue }
     if not is_reachable(placed, rest.cartons) { continue }
     if spot.roofs.is_empty() and tips_unloaded(placed, left.stack) { continue }
@@ -107,12 +100,4 @@ fn find_fix_by(
   }
 
   none
-}
-
-// The best supported place comes first, then the one on the fewest cartons, then one that needs no
-// turn, and then the nearest. By distance alone, a crushing carton would only be slid partly off.
-pub fn rank(spot: Spot, carton: Carton) -> (Int, Int, Bool, Int, Int, Int, Int) {
-  move = spot.move
-  distance = move.distance_mm(carton)
-  (-spot.held_mm2, spot.floors.size, move.is_turned, distance, move.z_mm, move.y_mm, move.x_mm)
 }

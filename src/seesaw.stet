@@ -15,8 +15,8 @@ pub data Seesaw {
   reach: List<F64>,
 }
 
-// `placed` is the moved carton in this spot, and `rest` is the judgment of the plan without it.
-pub fn Seesaw.could_level(self, spot: Spot, placed: Carton, rest: Judgment) -> Bool {
+// `carton` would go in this spot, and `rest` is the judgment of the plan without it.
+pub fn Seesaw.could_level(self, spot: Spot, carton: Carton, rest: Judgment) -> Bool {
   if spot.roofs.any(roof => @reach[roof.at] > 0.0) { return true }
   if not spot.floors.any(floor => @reach[floor.at] > 0.0) { return false }
 
@@ -25,7 +25,7 @@ pub fn Seesaw.could_level(self, spot: Spot, placed: Carton, rest: Judgment) -> B
 
   var masses = copy rest.masses
   floors = spot.floors.map(floor => Contact { below: floor.at, patch: floor.patch })
-  change_load(edit masses, floors, Mass {}, Mass.of(placed))
+  change_load(edit masses, floors, Mass {}, Mass.of(spot.move.place(carton)))
   for at in reverse @at + 1..masses.size {
     if @reach[at] == 0.0 or masses[at] == rest.masses[at] { continue }
     if @reach[at] == 1.0 {

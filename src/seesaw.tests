@@ -19,10 +19,10 @@ fn compare_with_judge(seed: u64) -> Int {
         .flat_map(fault => fault.cartons())
       for seesaw in seesaws {
         if at_fault.is_empty() {
-          expect seesaw.could_level(spot, placed, rest)
+          expect seesaw.could_level(spot, weight, rest)
           standing += 1
         } else if at_fault == [rest.stack.cartons[seesaw.at].id] and spot.roofs.is_empty() {
-          expect not seesaw.could_level(spot, placed, rest)
+          expect not seesaw.could_level(spot, weight, rest)
         }
       }
     }

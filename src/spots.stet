@@ -18,6 +18,13 @@ pub data Touch { at: Size, patch: Rect }
 // `floors` are the cartons that it would rest on, and `roofs` those that would rest on it.
 pub data Spot { move: Move, held_mm2: Int, floors: List<Touch>, roofs: List<Touch> }
 
+// The best supported place comes first, then the one on the fewest cartons, then one that needs no
+// turn, and then the nearest. By distance alone, a crushing carton would only be slid partly off.
+pub fn Spot.rank(self, carton: Carton) -> (Int, Int, Bool, Int, Int, Int, Int) {
+  distance = @move.distance_mm(carton)
+  (-@held_mm2, @floors.size, @move.is_turned, distance, @move.z_mm, @move.y_mm, @move.x_mm)
+}
+
 data Neighbor { at: Size, block: Block }
 
 // What matters to a carton whose base is at one height.
