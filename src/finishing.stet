@@ -7,7 +7,7 @@ import ./plan { Carton }
 import ./route { Route, find_route, least_cost }
 import ./shortlist { Shortlist }
 import ./spots { Spot, Touch }
-import ./stack { Stack }
+import ./stack { Stack, is_set_down }
 import ./work { better_places_budget }
 
 // Each change lowers the cost, so this ends.
@@ -89,15 +89,7 @@ fn cheaper_route(after: Judgment, than: Route, edit job: Job) -> Route? {
   if route.cost < than.cost { route } else { none }
 }
 
-// A carton in a new place touches something, and doesn't just come within the contact gap of it.
+// A carton that stays at home may rest across the contact gap.
 fn are_set_down(stack: Stack, job: Job) -> Bool {
-  for at, carton in stack.cartons {
-    if carton.z_mm == 0 or job.is_home(carton) { continue }
-    contacts = stack.footings[at].contacts
-    if not contacts.any(contact => stack.cartons[contact.below].block().z.to == carton.z_mm) {
-      return false
-    }
-  }
-
-  true
+  stack.cartons.all(carton => job.is_home(carton) or is_set_down(carton, stack.cartons))
 }

@@ -4,7 +4,8 @@ import ./following { harms_none }
 import ./judging { judge }
 import ./laws { can_be_judged }
 import ./moves { Move, is_fix }
-import ./plan { Offset, Plan, Rules }
+import ./plan { Carton, Offset, Plan, Rules }
+import ./stack { is_set_down }
 import ./steps { Steps, can_take_next }
 
 pub const mm_per_cm = 10
@@ -26,8 +27,9 @@ pub fn rounded_fix(move: Move, plan: Plan, rules: Rules) -> Move {
   ]
 
   for told in tries {
-    if told == move { continue }
-    if is_fix(told, plan, rules) and keeps_height(told, told.applied_to(plan)) { return told }
+    if told == move or not is_fix(told, plan, rules) { continue }
+    after = told.applied_to(plan)
+    if is_set_down(carton_of(told, after), after.cartons) { return told }
   }
 
   move
@@ -138,10 +140,13 @@ fn with_rounded(take steps: Steps, distances: [Uneven]) -> Steps {
   steps
 }
 
-fn collides(move: Move, given: Plan, finished: Plan) -> Bool {
-  carton = given.cartons.first_where(each => each.id == move.carton)
+fn carton_of(move: Move, plan: Plan) -> read Carton {
+  plan.cartons.first_where(each => each.id == move.carton)
     else panic("a move names one of the plan's cartons")
-  block = move.place(carton).block()
+}
+
+fn collides(move: Move, given: Plan, finished: Plan) -> Bool {
+  block = move.place(carton_of(move, given)).block()
   finished.cartons.any(other => other.block().overlaps(block) and other.id != move.carton)
 }
 
@@ -149,21 +154,12 @@ fn ends_well(steps: Steps, returned: [Text], plan: Plan, rules: Rules) -> Bool {
   finished = steps.applied_to(plan)
   finished.problem(rules) is none
     and judge(finished, rules).faults.is_empty()
-    and steps.put_back.all(move => returned.has(move.carton) or keeps_height(move, finished))
+    and steps.put_back.all(
+      move => returned.has(move.carton) or is_set_down(carton_of(move, finished), finished.cartons)
+    )
 }
 
 // The result is still in millimeters. A half goes away from the edge.
 fn nearest_cm(mm: Offset) -> Offset {
   mm.sign() * ((mm.abs() + mm_per_cm / 2) / mm_per_cm * mm_per_cm)
-}
-
-// Whether the moved carton touches something. If all its floors were a little lower, within the
-// contact gap, it would end up lower than the place that was checked.
-fn keeps_height(move: Move, after: Plan) -> Bool {
-  carton =
-    after.cartons.first_where(each => each.id == move.carton) else panic("a move keeps its carton")
-  move.z_mm == 0
-    or after.cartons.any(
-      floor => floor.block().z.to == move.z_mm and carton.block().is_above(floor.block())
-    )
 }

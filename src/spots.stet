@@ -244,7 +244,7 @@ fn Level.across(self, x: Span) -> Level {
 fn Level.held_mm2(self, base: Rect, pallet: Pallet) -> Int? {
   if @z_mm == 0 { return base.shared_with(pallet.deck())?.area() }
 
-  // A carton that's put down touches something, though its other floors may be a little lower.
+  // It has to be set down, as `is_set_down` says. Within one row, that takes just one axis.
   if not @floors.any(floor => floor.block.z.to == @z_mm and floor.block.y.overlaps(base.y)) {
     return none
   }

@@ -97,6 +97,15 @@ fn shared_patch(a: Carton, b: Carton) -> Rect? {
   a.block().footprint().shared_with(b.block().footprint())
 }
 
+// Whether the carton touches the deck or one of `others`, and doesn't just come within the contact
+// gap of it. A new place has to, or the carton would end up lower than the place that was checked.
+pub fn is_set_down(carton: Carton, others: [Carton]) -> Bool {
+  carton.z_mm == 0
+    or others.any(
+      floor => floor.block().z.to == carton.z_mm and carton.block().is_above(floor.block())
+    )
+}
+
 // Returns the parts of a carton's base that something holds up.
 pub fn Footing.patches(self, base: Rect, pallet: Pallet) -> List<Rect> {
   if @is_floating { return [] }
