@@ -1,7 +1,7 @@
 // Rules out most places for a carton without judging the whole plan for each. Apart from rounding,
 // a load is a weighted sum of the weights above it, so the effect of one more carton can be worked
 // out from the few that it touches. A place that gets through is still judged in full.
-import ./faults { Fault }
+import ./faults { Danger, Fault }
 import ./judging { Judgment }
 import ./loads { split }
 import ./plan { Carton }
@@ -66,15 +66,15 @@ pub fn Forecast.new(carton: Carton, rest: Judgment, may_weigh_down: Bool = false
 
   var props = List<Need>(), seesaws = List<Seesaw>()
   for fault in rest.faults {
-    if fault is not :crushed(_) | :unsupported(_) | :tipping(_) { continue }
-    id = fault.cartons()[0]
+    danger = fault.danger() else continue
+    id = fault.carton()
     at = stack.cartons.find_where(each => each.id == id) else panic("a fault names a carton")
-    if may_weigh_down and fault is :tipping(_) {
+    if may_weigh_down and danger is :tipping {
       // Faults come from the bottom up, and what a falling carton passes down is only a guess.
       seesaws.retain(lower => lower.reach[at] == 0.0)
       seesaws.push(Seesaw { at, reach: reach_of(at, stack) })
     } else {
-      props.push(Need { helps: cartons_to_prop(fault, at, stack), least_mm2: lacking_mm2(fault) })
+      props.push(Need { helps: cartons_to_prop(danger, at, stack), least_mm2: lacking_mm2(fault) })
     }
   }
 
@@ -186,9 +186,9 @@ fn shared_by<T>(floors: [T], bridge_of: fn(T) -> Size?) -> Size? {
 
 // An unsupported carton needs a prop right under it. A crushed one needs it under a carton that
 // weighs on it, and either may do for one that tips.
-fn cartons_to_prop(fault: Fault, at: Size, stack: Stack) -> List<Bool> {
-  var helps = reach_of(at, stack).map(part => part > 0.0 and fault is not :unsupported(_))
-  helps[at] = fault is not :crushed(_)
+fn cartons_to_prop(danger: Danger, at: Size, stack: Stack) -> List<Bool> {
+  var helps = reach_of(at, stack).map(part => part > 0.0 and danger is not :unsupported)
+  helps[at] = danger is not :crushed
   helps
 }
 

@@ -251,7 +251,8 @@ fn offsets(c: Carton, side: Side, pallet: Pallet) -> (Int, Int) {
 test "the figures and names in each fault match the model" (seed: u64) {
   (plan, rules) = random_case(seed)
   for fault in judge(plan, rules).faults {
-    c = named(fault.cartons()[0], plan)
+    c = named(fault.carton(), plan)
+    expect fault.cartons().first() == c.id
     match fault {
       :crushed(f) => expect f.under.sorted()
         == sorted_ids(plan.cartons.filter(upper => bearers(upper, plan, rules).has(c)))

@@ -119,11 +119,10 @@ pub fn is_safe_to_lift(id: Str, before: Judgment, rest: Judgment) -> Bool {
   }
 
   held = held_up_by(id, before)
-  rest.faults.all(fault => match fault {
-    :crushed(now) => before.faults.any(was => was is :crushed(f) and f.carton == now.carton)
-    :unsupported(now) => not held.has(now.carton) and before.faults.has(fault)
-    :tipping(now) => not held.has(now.carton) and before.faults.has(fault)
-    :overhang(_) | :too_tall(_) | :too_close(_) | :above(_) | :off_center(_) => true
+  rest.faults.all(fault => match fault.danger() {
+    none => true
+    some(:crushed) => not fault.is_new_danger(before.faults)
+    some(:unsupported | :tipping) => not held.has(fault.carton()) and before.faults.has(fault)
   })
 }
 

@@ -58,8 +58,7 @@ fn cartons_to_try(judgment: Judgment) -> List<Carton> {
 fn could_cure(carton: Carton, fault: Fault) -> Bool {
   match fault {
     :crushed(_) | :unsupported(_) | :tipping(_) | :off_center(_) => true
-    :overhang(f) => f.carton == carton.id
-    :too_tall(f) => f.carton == carton.id
+    :overhang(_) | :too_tall(_) => fault.carton() == carton.id
     :too_close(f) => f.carton == carton.id or f.others == [carton.id]
     :above(f) => f.carton == carton.id or f.others == [carton.id]
   }

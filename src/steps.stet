@@ -2,7 +2,7 @@
 // has the last word.
 part proofs/steps
 
-import ./faults { Fault }
+import ./faults { Fault, is_old }
 import ./following {
   are_distinct, comes_from, harms_none, is_crushed, is_on, is_out_of_danger, is_safely_borne,
   is_sound_below, is_stage, is_tipping, is_top_of, is_unsupported, loses_none,
@@ -171,19 +171,8 @@ pub fn newly_in_danger(before: [Fault], after: [Fault]) -> Text? {
     every fault in after { is_old(fault, before) }
   }
 
-  fault = try after.last_where(now => is_new_danger(now, before))
-  fault.cartons()[0]
-}
-
-fn is_new_danger(fault: Fault, before: [Fault]) -> Bool {
-  claim result == not is_old(fault, before)
-
-  match fault {
-    :crushed(now) => not before.any(was => was is :crushed(f) and f.carton == now.carton)
-    :unsupported(now) => not before.any(was => was is :unsupported(f) and f.carton == now.carton)
-    :tipping(now) => not before.any(was => was is :tipping(f) and f.carton == now.carton)
-    :overhang(_) | :too_tall(_) | :too_close(_) | :above(_) | :off_center(_) => false
-  }
+  fault = try after.last_where(now => now.is_new_danger(before))
+  fault.carton()
 }
 
 // Returns the highest carton that bears this one's weight, and is crushed, unsupported or tipping.
@@ -192,17 +181,8 @@ pub fn bearer_in_danger(id: Str, now: Judgment) -> Text? {
 
   bears = now.stack.bearing(id)
   for at, carton in reverse now.stack.cartons {
-    if bears[at] and now.faults.any(fault => is_danger_to(carton.id, fault)) { return carton.id }
+    if bears[at] and now.faults.any(fault => fault.is_danger_to(carton.id)) { return carton.id }
   }
 
   none
-}
-
-fn is_danger_to(id: Str, fault: Fault) -> Bool {
-  match fault {
-    :crushed(f) => f.carton == id
-    :unsupported(f) => f.carton == id
-    :tipping(f) => f.carton == id
-    :overhang(_) | :too_tall(_) | :too_close(_) | :above(_) | :off_center(_) => false
-  }
 }

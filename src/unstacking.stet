@@ -37,8 +37,7 @@ pub fn cleared(
 
 fn pick_culprit(fault: Fault, site: Judgment, odds_of_victim: F64, edit rng: Rng) -> Carton {
   cartons = site.stack.cartons
-  ids = fault.cartons()
-  named = carton_named(ids[0], cartons)
+  named = carton_named(fault.carton(), cartons)
   match fault {
     :crushed(_) | :tipping(_) => {
       if rng.chance(odds_of_victim) { return named }
@@ -51,7 +50,10 @@ fn pick_culprit(fault: Fault, site: Judgment, odds_of_victim: F64, edit rng: Rng
       edit rng,
       each => pull(each, site.stack.pallet, f.side),
     ) else named
-    :too_close(_) | :above(_) => carton_named(ids[rng.below(ids.size)], cartons)
+    :too_close(_) | :above(_) => {
+      ids = fault.cartons()
+      carton_named(ids[rng.below(ids.size)], cartons)
+    }
     :unsupported(_) | :overhang(_) | :too_tall(_) => named
   }
 }

@@ -1,16 +1,6 @@
 // Why the lists of faults show that a step harms no carton.
 part of steps
 
-// If the fault is a danger to a carton, that carton was in the same danger before.
-spec fn is_old(fault: Fault, before: [Fault]) -> Bool {
-  match fault {
-    :crushed(now) => any was in before { was is :crushed(f) and f.carton == now.carton }
-    :unsupported(now) => any was in before { was is :unsupported(f) and f.carton == now.carton }
-    :tipping(now) => any was in before { was is :tipping(f) and f.carton == now.carton }
-    :overhang(_) | :too_tall(_) | :too_close(_) | :above(_) | :off_center(_) => true
-  }
-}
-
 // Each carton that's in danger is named in a fault, which was there before, and so was true before.
 proof fn old_dangers_harm_none(
   before: Plan,
@@ -50,7 +40,7 @@ proof fn old_dangers_harm_none(
 spec fn are_unnamed(marks: [Bool], now: Judgment) -> Bool {
   marks.size == now.stack.cartons.size and every at, carton in now.stack.cartons {
     if marks[at] {
-      every fault in now.faults { not is_danger_to(carton.id, fault) }
+      every fault in now.faults { not fault.is_danger_to(carton.id) }
     }
   }
 }
