@@ -121,28 +121,33 @@ pub fn can_take_next(steps: Steps, done: Size, plan: Plan, rules: Rules) -> Bool
   before = steps.stage(plan, done)
   after = steps.stage(plan, done + 1)
   if done < steps.take_off.size {
-    return is_lifted(steps.take_off[done], before, after)
-      and is_harmless(before, after, none, rules)
+    can_take_off(steps.take_off[done], before, after, rules)
+  } else {
+    can_put_down(steps.put_back[done - steps.take_off.size].carton, before, after, rules)
   }
-
-  // Putting a carton down is lifting it, backward.
-  id = steps.put_back[done - steps.take_off.size].carton
-  is_lifted(id, after, before) and is_harmless(before, after, id, rules)
 }
 
-// `put_down` is the id of the carton that the step adds, if it adds one.
-fn is_harmless(before: Plan, after: Plan, put_down: Str?, rules: Rules) -> Bool {
-  claim if result and are_thicker_than(before.cartons, rules.contact_gap_mm) {
-    harms_none(before, after, rules, judge(before, rules), judge(after, rules))
-  }
+fn can_take_off(id: Str, before: Plan, after: Plan, rules: Rules) -> Bool {
+  if not is_lifted(id, before, after) or after.problem(rules) is not none { return false }
+  is_harmless(before, after, rules, judge(after, rules))
+}
 
-  claim if result and put_down is some(id) {
-    is_safely_borne(id, after, rules, judge(after, rules))
-  }
-
-  if after.problem(rules) is not none { return false }
-  was = judge(before, rules)
+fn can_put_down(id: Str, before: Plan, after: Plan, rules: Rules) -> Bool {
+  // Putting a carton down is lifting it, backward.
+  if not is_lifted(id, after, before) or after.problem(rules) is not none { return false }
   now = judge(after, rules)
+  is_harmless(before, after, rules, now) and has_sound_bearers(id, after, rules, now)
+}
+
+// `now` is the judgment of `after`.
+fn is_harmless(before: Plan, after: Plan, rules: Rules, now: Judgment) -> Bool {
+  proved require can_be_judged(after, rules)
+  proved require now.is_true_to(after, rules) and now.names_all_that_fall(after, rules)
+  claim if result and are_thicker_than(before.cartons, rules.contact_gap_mm) {
+    harms_none(before, after, rules, judge(before, rules), now)
+  }
+
+  was = judge(before, rules)
   if newly_in_danger(was.faults, now.faults) is not none { return false }
   prove if are_thicker_than(before.cartons, rules.contact_gap_mm) {
     harms_none(before, after, rules, was, now)
@@ -150,9 +155,16 @@ fn is_harmless(before: Plan, after: Plan, put_down: Str?, rules: Rules) -> Bool 
     old_dangers_harm_none(before, after, rules, was, now)
   }
 
-  id = put_down else return true
+  true
+}
+
+// `now` is the judgment of `plan`.
+fn has_sound_bearers(id: Str, plan: Plan, rules: Rules, now: Judgment) -> Bool {
+  proved require now.is_true_to(plan, rules) and now.names_all_that_fall(plan, rules)
+  claim if result { is_safely_borne(id, plan, rules, now) }
+
   if bearer_in_danger(id, now) is not none { return false }
-  proof unnamed_bearers_are_sound(id, now.stack.bearing(id), after, rules, now)
+  proof unnamed_bearers_are_sound(id, now.stack.bearing(id), plan, rules, now)
   true
 }
 
