@@ -3,7 +3,7 @@ pub module
 
 import json { Json }
 import ./src/faults
-import ./src/following { harms_none, is_stage, loses_none }
+import ./src/following { is_stage, loses_none }
 import ./src/handling { can_be_made, stands_without }
 import ./src/judging { Judgment, faultless_stack_stands, judge }
 import ./src/laws { can_be_judged, is_balanced, is_well_placed }
@@ -11,7 +11,7 @@ import ./src/moves { held_up_by, is_fix, without }
 import ./src/names { reading }
 import ./src/plan
 import ./src/restack { find_restack }
-import ./src/rounding { rounded_fix, rounded_steps, unsafe_put_backs }
+import ./src/rounding { rounded_fix, rounded_steps }
 import ./src/search { find_fix }
 import ./src/steps { Steps, is_restack }
 
@@ -195,15 +195,9 @@ pub fn check(plan: Plan, rules: Rules, with_steps: Bool = false) -> Report fails
       and is_permutation(restack.plan.cartons, finished.cartons)
   }
 
-  // No step makes a carton crushed, unsupported or tipping, or has me reach under another carton.
+  // Every step is safe, with the exact places and with those that I'm told.
   claim if succeeds and result.restack is some(restack) {
-    steps = restack.steps()
-    every done in 0..steps.count() {
-      before = steps.stage(plan, done)
-      after = steps.stage(plan, done + 1)
-      steps.is_in_reach(done, before, after)
-        and harms_none(before, after, rules, judge(before, rules), judge(after, rules))
-    }
+    restack.steps().are_safe(plan, rules) and restack.told_steps().are_safe(plan, rules)
   }
 
   // No carton is lost, doubled or altered, and one that no step names stays where it was.
@@ -219,32 +213,6 @@ pub fn check(plan: Plan, rules: Rules, with_steps: Bool = false) -> Report fails
     can_be_judged(finished, rules) and judge(finished, rules).faults.is_empty()
   }
 
-  // If rounding changed the steps, each carton's going back has been checked again. That check
-  // claims that it harms no carton, and doesn't have me reach under another.
-  claim if succeeds and result.restack is some(restack) {
-    told = restack.told_steps()
-    told == restack.steps() or unsafe_put_backs(told, plan, rules).is_empty()
-  }
-
-  // No step has me put weight on a carton that's then crushed, unsupported or tipping.
-  claim if succeeds and result.restack is some(restack) {
-    steps = restack.steps()
-    every done in steps.take_off.size..steps.count() {
-      after = steps.stage(plan, done + 1)
-      steps.loads_safely(done, after, rules, judge(after, rules))
-    }
-  }
-
-  // Nor does one if I put the cartons where I'm told.
-  claim if succeeds and result.restack is some(restack) {
-    told = restack.told_steps()
-    every done in told.take_off.size..told.count() {
-      if judge(told.stage(plan, done + 1), rules) returns now {
-        told.loads_safely(done, told.stage(plan, done + 1), rules, now)
-      }
-    }
-  }
-
   if plan.problem(rules) is some(problem) { fail problem }
 
   judgment = judge(plan, rules)
@@ -258,7 +226,7 @@ pub fn check(plan: Plan, rules: Rules, with_steps: Bool = false) -> Report fails
     faults: judgment.faults,
     fix: move.map(found => fix_by(found, judgment, plan, rules)),
     looked_for_steps,
-    restack: steps.map(found => restack_by(found, rounded_steps(found, plan, rules), plan, rules)),
+    restack: steps.map(found => restack_by(found, plan, rules)),
     pallet_load_g: judgment.loads.on_pallet,
     cartons: List.filled_by(judgment.stack.cartons.size, at => carton_load(judgment, at)),
   }
@@ -283,13 +251,15 @@ fn Restack.told_steps(self) -> Steps {
   Steps { take_off: @take_off, put_back: @put_back.map(fix => fix.told()) }
 }
 
-fn restack_by(steps: Steps, told: Steps, plan: Plan, rules: Rules) -> Restack {
-  proved require told.take_off == steps.take_off and told.put_back.size == steps.put_back.size
+fn restack_by(steps: Steps, plan: Plan, rules: Rules) -> Restack {
+  proved require can_be_judged(plan, rules) and is_restack(steps, plan, rules)
   claim result.steps() == steps and result.left_off == steps.left_off()
-  claim result.told_steps() == told
+  claim result.told_steps() == rounded_steps(steps, plan, rules)
+  claim result.told_steps().are_safe(plan, rules)
   claim result.plan.pallet == plan.pallet
   claim is_permutation(result.plan.cartons, steps.applied_to(plan).cartons)
 
+  told = rounded_steps(steps, plan, rules)
   after = judge(steps.applied_to(plan), rules)
   Restack {
     take_off: steps.take_off,

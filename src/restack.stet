@@ -2,9 +2,8 @@
 // again, mostly for the better. As the work runs out, it drops those that are doing worst.
 import random { Rng }
 import ./finishing { finished_off }
-import ./following { harms_none }
 import ./job { Job }
-import ./judging { Judgment, judge }
+import ./judging { Judgment }
 import ./laws { can_be_judged }
 import ./order { stripped }
 import ./plan { Plan, Rules }
@@ -34,15 +33,7 @@ type Search {
 
 pub fn find_restack(plan: Plan, rules: Rules) -> Steps? {
   claim if result is some(steps) { is_restack(steps, plan, rules) }
-  claim if result is some(steps) and can_be_judged(plan, rules) {
-    every done in 0..steps.count() {
-      before = steps.stage(plan, done)
-      after = steps.stage(plan, done + 1)
-      steps.is_in_reach(done, before, after)
-        and harms_none(before, after, rules, judge(before, rules), judge(after, rules))
-        and steps.loads_safely(done, after, rules, judge(after, rules))
-    }
-  }
+  claim if result is some(steps) and can_be_judged(plan, rules) { steps.are_safe(plan, rules) }
 
   var job = Job(plan, rules)
   route = try best_route(edit job)

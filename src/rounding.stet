@@ -1,12 +1,11 @@
 // Rounds the places that a picker is told to whole centimeters, wherever that's safe. A place is
 // often a snug one, and a few millimeters can make a carton overhang or run into its neighbor.
-import ./following { harms_none }
 import ./judging { judge }
 import ./laws { can_be_judged }
 import ./moves { Move, is_fix }
 import ./plan { Carton, Offset, Plan, Rules }
 import ./stack { is_set_down }
-import ./steps { Steps, can_take_next }
+import ./steps { Steps, can_take_next, same_taking_off_is_safe }
 
 pub const mm_per_cm = 10
 
@@ -43,7 +42,9 @@ pub fn rounded_steps(steps: Steps, plan: Plan, rules: Rules) -> Steps {
     can_be_judged(finished, rules) and judge(finished, rules).faults.is_empty()
   }
 
-  claim result == steps or unsafe_put_backs(result, plan, rules).is_empty()
+  claim if can_be_judged(plan, rules) and steps.are_safe(plan, rules) {
+    result.are_safe(plan, rules)
+  }
 
   returned = steps.returned(plan)
   var uneven = List<Uneven>()
@@ -68,21 +69,21 @@ pub fn rounded_steps(steps: Steps, plan: Plan, rules: Rules) -> Steps {
     if told == steps { return told }
 
     unsafe = unsafe_put_backs(told, plan, rules)
+    prove if unsafe.is_empty() and can_be_judged(plan, rules) and steps.are_safe(plan, rules) {
+      told.are_safe(plan, rules)
+    } by {
+      same_taking_off_is_safe(steps, told, plan, rules)
+    }
+
     if unsafe.is_empty() { return told }
     watched.append(unsafe)
   }
 }
 
 // Returns how many steps come before each. Rounding changes none of the taking off.
-pub fn unsafe_put_backs(steps: Steps, plan: Plan, rules: Rules) -> List<Size> {
+fn unsafe_put_backs(steps: Steps, plan: Plan, rules: Rules) -> List<Size> {
   claim if result.is_empty() and can_be_judged(plan, rules) {
-    every done in steps.take_off.size..steps.count() {
-      before = steps.stage(plan, done)
-      after = steps.stage(plan, done + 1)
-      steps.is_in_reach(done, before, after)
-        and harms_none(before, after, rules, judge(before, rules), judge(after, rules))
-        and steps.loads_safely(done, after, rules, judge(after, rules))
-    }
+    every done in steps.take_off.size..steps.count() { steps.is_safe_step(done, plan, rules) }
   }
 
   var unsafe = List<Size>()

@@ -22,7 +22,13 @@ pub fn Steps.stage(self, plan: Plan, done: Size) -> Plan {
   claim is_stage(result, plan, @off_by(done), @back_by(done))
 
   off = @take_off.first_items(done)
-  back = @put_back.first_items(done - off.size)
+  staged(plan, off, @put_back.first_items(done - off.size))
+}
+
+// This sees only the steps that are done, which shows that a stage doesn't depend on later ones.
+fn staged(plan: Plan, off: [Text], back: [Move]) -> Plan {
+  claim is_stage(result, plan, off, back)
+
   var cartons = List<Carton>()
   for carton in plan.cartons {
     if not off.has(carton.id) {
@@ -76,17 +82,31 @@ pub spec fn Steps.loads_safely(self, done: Int, after: Plan, rules: Rules, now: 
   is_safely_borne(move.carton, after, rules, now)
 }
 
+// What makes a step safe, for the one that comes after `done` others. It doesn't have the picker
+// reach under a carton, it makes none crushed, unsupported or tipping, and it puts no weight on one
+// that then is. Like any claim, it says nothing about a call that panics, which is why it has
+// `returns`.
+pub spec fn Steps.is_safe_step(self, done: Int, plan: Plan, rules: Rules) -> Bool {
+  opaque
+
+  if not (0 <= done < @count()) { return false }
+  if @stage(plan, done) returns before
+      and @stage(plan, done + 1) returns after
+      and judge(before, rules) returns was
+      and judge(after, rules) returns now {
+    @is_in_reach(done, before, after)
+      and harms_none(before, after, rules, was, now)
+      and @loads_safely(done, after, rules, now)
+  }
+}
+
+pub spec fn Steps.are_safe(self, plan: Plan, rules: Rules) -> Bool {
+  every done in 0..@count() { @is_safe_step(done, plan, rules) }
+}
+
 // Whether a picker can take every step safely, and the plan then passes.
 pub fn is_restack(steps: Steps, plan: Plan, rules: Rules) -> Bool {
-  claim if result and can_be_judged(plan, rules) {
-    every done in 0..steps.count() {
-      before = steps.stage(plan, done)
-      after = steps.stage(plan, done + 1)
-      steps.is_in_reach(done, before, after)
-        and harms_none(before, after, rules, judge(before, rules), judge(after, rules))
-        and steps.loads_safely(done, after, rules, judge(after, rules))
-    }
-  }
+  claim if result and can_be_judged(plan, rules) { steps.are_safe(plan, rules) }
 
   claim if result and can_be_judged(plan, rules) {
     loses_none(plan, steps.applied_to(plan), steps.left_off())
@@ -108,14 +128,7 @@ pub fn is_restack(steps: Steps, plan: Plan, rules: Rules) -> Bool {
 }
 
 pub fn can_take_next(steps: Steps, done: Size, plan: Plan, rules: Rules) -> Bool {
-  claim if result and can_be_judged(plan, rules) {
-    before = steps.stage(plan, done)
-    after = steps.stage(plan, done + 1)
-    steps.is_in_reach(done, before, after)
-      and harms_none(before, after, rules, judge(before, rules), judge(after, rules))
-      and steps.loads_safely(done, after, rules, judge(after, rules))
-  }
-
+  claim if result and can_be_judged(plan, rules) { steps.is_safe_step(done, plan, rules) }
   claim if result and done < steps.take_off.size { steps.takes_anew(done, plan) }
 
   before = steps.stage(plan, done)

@@ -97,3 +97,16 @@ proof fn marks_reach_the_deck(
 spec fn Steps.takes_anew(self, at: Int, plan: Plan) -> Bool {
   @take_off.get(at) is some(id) and is_on(id, plan) and every k in 0..at { @take_off[k] != id }
 }
+
+// Taking off is as safe wherever the cartons then go back.
+pub proof fn same_taking_off_is_safe(steps: Steps, other: Steps, plan: Plan, rules: Rules) {
+  require steps.are_safe(plan, rules), other.take_off == steps.take_off
+  claim every done in 0..other.take_off.size { other.is_safe_step(done, plan, rules) }
+
+  prove every done in 0..other.take_off.size { other.is_safe_step(done, plan, rules) } by {
+    prove steps.is_safe_step(done, plan, rules)
+    unfold steps.is_safe_step(done, plan, rules)
+    unfold other.is_safe_step(done, plan, rules)
+    prove other.put_back.first_items(0) == steps.put_back.first_items(0)
+  }
+}
