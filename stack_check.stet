@@ -4,10 +4,9 @@ pub module
 import json { Json }
 import ./src/faults
 import ./src/following { is_stage, loses_none }
-import ./src/handling { can_be_made, stands_without }
 import ./src/judging { Judgment, faultless_stack_stands, judge }
 import ./src/laws { can_be_judged, is_balanced, is_well_placed }
-import ./src/moves { held_up_by, is_fix, without }
+import ./src/moves { held_up_by, is_fix, is_safe_fix }
 import ./src/names { reading }
 import ./src/plan
 import ./src/restack { find_restack }
@@ -95,25 +94,18 @@ pub Report is Json { skip looked_for_steps }
 pub Fix is Json { skip rounded }
 pub Restack is Json { skip returned }
 
+// The claims are in the order of README.md's list of what's proved, and under its headings.
 pub fn check(plan: Plan, rules: Rules, with_steps: Bool = false) -> Report fails Invalid {
   spec judged = judge(plan, rules)
 
-  claim fails == not can_be_judged(plan, rules)
-  claim if succeeds { (result.verdict is :pass) == result.faults.is_empty() }
-
-  // No two cartons in an answer have ids that read the same.
-  claim if succeeds {
-    every at, carton in plan.cartons {
-      every j in 0..at { reading(plan.cartons[j].id) != reading(carton.id) }
-    }
-  }
+  // LOADS
 
   // The weight reaching the pallet equals the cartons' total weight, to the gram.
   claim if succeeds {
     result.pallet_load_g == plan.cartons.sum(carton => carton.weight_g)
   }
 
-  // A carton is judged on all the load that reaches it from above.
+  // Weight is passed down by contact area, and a carton is judged on all that reaches it.
   claim if succeeds {
     judged.is_true_to(plan, rules) and result.faults == judged.faults
   }
@@ -124,93 +116,91 @@ pub fn check(plan: Plan, rules: Rules, with_steps: Bool = false) -> Report fails
       and every at, line in result.cartons { line.shows(judged, at) }
   }
 
-  // Every carton that's unsupported or tips is named.
-  claim if succeeds { judged.names_all_that_fall(plan, rules) }
+  // THE VERDICT
 
-  // Every fault is true of the carton that it names, so a plan that breaks no rule passes.
-  claim if succeeds { judged.has_only_real_faults(plan, rules) }
+  // A plan is refused exactly if it can't be judged. Any other passes exactly if it has no faults.
+  claim fails == not can_be_judged(plan, rules)
+  claim if succeeds { (result.verdict is :pass) == result.faults.is_empty() }
+
+  // No two cartons in an answer have ids that read the same.
+  claim if succeeds {
+    every at, carton in plan.cartons {
+      every j in 0..at { reading(plan.cartons[j].id) != reading(carton.id) }
+    }
+  }
+
+  // Every carton that's unsupported or tips is named. `is_true_to` says so of the crushed ones.
+  claim if succeeds { judged.names_all_that_fall(plan, rules) }
 
   // A pallet that passes has no carton that's unsupported, out of bounds or by the wrong goods.
   claim if succeeds and result.verdict is :pass {
     every carton in plan.cartons { is_well_placed(carton, plan, rules) }
   }
 
-  // Nothing in it would fall.
-  claim if succeeds and result.verdict is :pass { judged.forces().hold_all_still() }
-
   // Its center of weight is near the pallet's.
   claim if succeeds and result.verdict is :pass {
     is_balanced(plan.cartons, plan.pallet, rules.max_off_center_mm)
   }
 
+  // Nothing in it would fall.
+  claim if succeeds and result.verdict is :pass { judged.forces().hold_all_still() }
+
+  // Every fault is true of the carton that it names, so a plan that breaks no rule passes.
+  claim if succeeds { judged.has_only_real_faults(plan, rules) }
+
+  // A SUGGESTED MOVE
+
   // No move is suggested unless it has been checked in full.
-  claim if succeeds and result.fix is some(fix) { is_fix(fix.move, plan, rules) }
-
-  // A suggested move changes one carton's place and nothing else, and a picker can make it.
   claim if succeeds and result.fix is some(fix) {
-    can_be_made(fix.move, plan, fix.move.applied_to(plan), rules)
+    every move in fix.exact_and_told() { is_fix(move, plan, rules) }
   }
 
-  // The others stand while it's out.
+  // It's safe to make, and the pallet then passes, as `is_safe_fix` defines it.
   claim if succeeds and result.fix is some(fix) {
-    id = fix.move.carton
-    stands_without(id, plan, rules, judged, judge(without(plan, id), rules))
+    every move in fix.exact_and_told() { is_safe_fix(move, plan, rules) }
   }
 
-  // A suggested move never leaves another carton unsupported, and the plan then has no faults.
-  claim if succeeds and result.fix is some(fix) {
-    after = fix.move.applied_to(plan)
-    judge(after, rules).faults.is_empty()
-      and every carton in after.cartons { is_well_placed(carton, after, rules) }
-  }
-
-  // The move that the picker is told is of the same carton, and has been checked in full too.
+  // Rounding changes only its two distances.
   claim if succeeds and result.fix is some(fix) {
     told = fix.told()
-    told == Move { ..fix.move, x_mm: told.x_mm, y_mm: told.y_mm } and is_fix(told, plan, rules)
+    told == Move { ..fix.move, x_mm: told.x_mm, y_mm: told.y_mm }
   }
 
-  // So it too leaves no carton unsupported, and the plan then has no faults.
-  claim if succeeds and result.fix is some(fix) {
-    after = fix.told().applied_to(plan)
-    judge(after, rules).faults.is_empty()
-      and every carton in after.cartons { is_well_placed(carton, after, rules) }
-  }
+  // THE STEPS OF A RESTACK
 
-  // Steps are looked for exactly if they're asked for, and there's no other way to a pass.
+  // No steps are given unless they've been checked in full.
+  claim if succeeds and result.restack is some(restack) { is_restack(restack.steps(), plan, rules) }
+
+  // They're looked for exactly if they're asked for, and there's no other way to a pass.
   claim if succeeds {
     result.looked_for_steps == (with_steps and result.verdict is :restack and result.fix is none)
       and (result.looked_for_steps or result.restack is none)
   }
 
-  // No steps are given unless they've been checked in full.
-  claim if succeeds and result.restack is some(restack) { is_restack(restack.steps(), plan, rules) }
-
-  // If I follow the steps, the pallet passes, and it's the one that the report shows.
+  // Every step is safe, as `Steps.is_safe_step` defines it.
   claim if succeeds and result.restack is some(restack) {
-    finished = restack.steps().applied_to(plan)
-    can_be_judged(finished, rules)
-      and judge(finished, rules).faults.is_empty()
-      and restack.plan.pallet == plan.pallet
-      and is_permutation(restack.plan.cartons, finished.cartons)
+    every steps in restack.exact_and_told() { steps.are_safe(plan, rules) }
   }
 
-  // Every step is safe, with the exact places and with those that I'm told.
+  // If I follow the steps, the pallet passes.
   claim if succeeds and result.restack is some(restack) {
-    restack.steps().are_safe(plan, rules) and restack.told_steps().are_safe(plan, rules)
+    every steps in restack.exact_and_told() {
+      finished = steps.applied_to(plan)
+      can_be_judged(finished, rules) and judge(finished, rules).faults.is_empty()
+    }
   }
 
-  // No carton is lost, doubled or altered, and one that no step names stays where it was.
+  // The report shows the pallet that the exact steps end with.
+  claim if succeeds and result.restack is some(restack) {
+    restack.plan.pallet == plan.pallet
+      and is_permutation(restack.plan.cartons, restack.steps().applied_to(plan).cartons)
+  }
+
+  // They lose, double or alter no carton, and one that no step names stays where it was.
   claim if succeeds and result.restack is some(restack) {
     steps = restack.steps()
     loses_none(plan, steps.applied_to(plan), restack.left_off)
       and is_stage(steps.applied_to(plan), plan, steps.take_off, steps.put_back)
-  }
-
-  // If I put the cartons back where I'm told, the pallet passes too.
-  claim if succeeds and result.restack is some(restack) {
-    finished = restack.told_steps().applied_to(plan)
-    can_be_judged(finished, rules) and judge(finished, rules).faults.is_empty()
   }
 
   if plan.problem(rules) is some(problem) { fail problem }
@@ -233,6 +223,12 @@ pub fn check(plan: Plan, rules: Rules, with_steps: Bool = false) -> Report fails
 }
 
 fn fix_by(move: Move, before: Judgment, plan: Plan, rules: Rules) -> Fix {
+  proved require can_be_judged(plan, rules)
+  proved require is_fix(move, plan, rules) and is_safe_fix(move, plan, rules)
+  claim result.move == move
+  claim result.told() == Move { ..move, x_mm: result.told().x_mm, y_mm: result.told().y_mm }
+  claim is_fix(result.told(), plan, rules) and is_safe_fix(result.told(), plan, rules)
+
   after = judge(move.applied_to(plan), rules)
   Fix {
     move,
@@ -243,6 +239,8 @@ fn fix_by(move: Move, before: Judgment, plan: Plan, rules: Rules) -> Fix {
   }
 }
 
+spec fn Fix.exact_and_told(self) -> [Move] { [@move, @told()] }
+
 fn Restack.steps(self) -> Steps {
   Steps { take_off: @take_off, put_back: @put_back.map(fix => fix.move) }
 }
@@ -250,6 +248,8 @@ fn Restack.steps(self) -> Steps {
 fn Restack.told_steps(self) -> Steps {
   Steps { take_off: @take_off, put_back: @put_back.map(fix => fix.told()) }
 }
+
+spec fn Restack.exact_and_told(self) -> [Steps] { [@steps(), @told_steps()] }
 
 fn restack_by(steps: Steps, plan: Plan, rules: Rules) -> Restack {
   proved require can_be_judged(plan, rules) and is_restack(steps, plan, rules)

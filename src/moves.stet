@@ -7,7 +7,7 @@ import ./handling {
   all_but, can_be_made, crushes, has_way_in, is_after, rests_on, stands_without, tips,
 }
 import ./judging { Judgment, judge }
-import ./laws { are_thicker_than, can_be_judged, is_supported }
+import ./laws { are_thicker_than, can_be_judged, is_supported, is_well_placed }
 import ./plan { Carton, Distance, Offset, Plan, Rules }
 
 // Takes one carton out and puts it down, still upright, with its front left bottom corner here.
@@ -42,18 +42,29 @@ pub fn Move.applied_to(self, plan: Plan) -> Plan {
   Plan { pallet: plan.pallet, cartons }
 }
 
+// What makes a move a safe fix. It has `returns` for the same reason as `Steps.is_safe_step`.
+pub spec fn is_safe_fix(move: Move, plan: Plan, rules: Rules) -> Bool {
+  opaque
+
+  // It changes one carton's place and nothing else, and a picker can make it.
+  (if move.applied_to(plan) returns after { can_be_made(move, plan, after, rules) })
+    // The others stand while it's out.
+    and (if judge(plan, rules) returns before
+        and without(plan, move.carton) returns left
+        and judge(left, rules) returns rest {
+          stands_without(move.carton, plan, rules, before, rest)
+        })
+    // The plan then has no faults, so no carton is left unsupported.
+    and if move.applied_to(plan) returns after and judge(after, rules) returns now {
+      now.faults.is_empty()
+        and every carton in after.cartons { is_well_placed(carton, after, rules) }
+    }
+}
+
 // Whether a picker can make the move safely, and the plan then passes.
 pub fn is_fix(move: Move, plan: Plan, rules: Rules) -> Bool {
   claim if result { can_be_made(move, plan, move.applied_to(plan), rules) }
-  claim if result and can_be_judged(plan, rules) {
-    stands_without(
-      move.carton,
-      plan,
-      rules,
-      judge(plan, rules),
-      judge(without(plan, move.carton), rules),
-    )
-  }
+  claim if result and can_be_judged(plan, rules) { is_safe_fix(move, plan, rules) }
 
   carton = plan.cartons.first_where(each => each.id == move.carton) else return false
   after = move.applied_to(plan)

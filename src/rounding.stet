@@ -2,7 +2,7 @@
 // often a snug one, and a few millimeters can make a carton overhang or run into its neighbor.
 import ./judging { judge }
 import ./laws { can_be_judged }
-import ./moves { Move, is_fix }
+import ./moves { Move, is_fix, is_safe_fix }
 import ./plan { Carton, Offset, Plan, Rules }
 import ./stack { is_set_down }
 import ./steps { Steps, can_take_next, same_taking_off_is_safe }
@@ -17,6 +17,7 @@ data Uneven { at: Size, edge: Edge, mm: Offset }
 // Returns the move as the picker is told it.
 pub fn rounded_fix(move: Move, plan: Plan, rules: Rules) -> Move {
   claim result == move or is_fix(result, plan, rules)
+  claim if result != move and can_be_judged(plan, rules) { is_safe_fix(result, plan, rules) }
   claim result == Move { ..move, x_mm: result.x_mm, y_mm: result.y_mm }
 
   tries = [

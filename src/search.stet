@@ -1,10 +1,10 @@
 // Looks for a single move that fixes a plan. Most of this is quick ways to rule moves out, since
 // judging the whole plan for each one would be too slow.
 import ./faults { Fault }
-import ./handling { can_be_made, stands_without }
+import ./handling { can_be_made }
 import ./judging { Judgment, judge }
 import ./laws { can_be_judged }
-import ./moves { Move, is_fix, is_reachable, is_safe_to_lift, without }
+import ./moves { Move, is_fix, is_reachable, is_safe_fix, is_safe_to_lift, without }
 import ./plan { Carton, Plan, Rules }
 import ./separation { may_be_neighbors }
 import ./shortlist { Shortlist }
@@ -13,15 +13,7 @@ import ./tipping { tips_unloaded }
 pub fn find_fix(plan: Plan, rules: Rules, judgment: Judgment) -> Move? {
   claim if result is some(move) { is_fix(move, plan, rules) }
   claim if result is some(move) { can_be_made(move, plan, move.applied_to(plan), rules) }
-  claim if result is some(move) and can_be_judged(plan, rules) {
-    stands_without(
-      move.carton,
-      plan,
-      rules,
-      judge(plan, rules),
-      judge(without(plan, move.carton), rules),
-    )
-  }
+  claim if result is some(move) and can_be_judged(plan, rules) { is_safe_fix(move, plan, rules) }
 
   // A counterweight is the last resort, since the stack then stands only while it stays put.
   cartons = cartons_to_try(judgment)
@@ -73,15 +65,7 @@ fn find_fix_by(
 ) -> Move? {
   claim if result is some(move) { is_fix(move, plan, rules) }
   claim if result is some(move) { can_be_made(move, plan, move.applied_to(plan), rules) }
-  claim if result is some(move) and can_be_judged(plan, rules) {
-    stands_without(
-      move.carton,
-      plan,
-      rules,
-      judge(plan, rules),
-      judge(without(plan, move.carton), rules),
-    )
-  }
+  claim if result is some(move) and can_be_judged(plan, rules) { is_safe_fix(move, plan, rules) }
 
   rest = without(plan, carton.id)
   if not is_reachable(carton, rest.cartons) { return none }
