@@ -15,16 +15,17 @@ import ../wording { instructions }
 // A carton as it is in the plan as given, or as it's put down.
 type Step = take_off(Carton) | put_down(Carton)
 
-fn is_covered(c: Carton, plan: Plan) -> Bool {
-  plan.cartons.any(other => {
-    top(other) > c.z_mm
-      and other.id != c.id
-      and other.x_mm < c.x_mm + c.width_mm
-      and c.x_mm < other.x_mm + other.width_mm
-      and other.y_mm < c.y_mm + c.depth_mm
-      and c.y_mm < other.y_mm + other.depth_mm
-  })
+// Whether any of `upper` is in the way of lifting `lower` straight up, or of putting it down.
+fn is_over(upper: Carton, lower: Carton) -> Bool {
+  top(upper) > lower.z_mm
+    and upper.id != lower.id
+    and upper.x_mm < lower.x_mm + lower.width_mm
+    and lower.x_mm < upper.x_mm + upper.width_mm
+    and upper.y_mm < lower.y_mm + lower.depth_mm
+    and lower.y_mm < upper.y_mm + upper.depth_mm
 }
+
+fn is_covered(c: Carton, plan: Plan) -> Bool { plan.cartons.any(other => is_over(other, c)) }
 
 // Returns none if the step can't be taken safely.
 fn after_step(step: Step, plan: Plan, rules: Rules) -> Plan? {
@@ -49,8 +50,7 @@ fn after_step(step: Step, plan: Plan, rules: Rules) -> Plan? {
 
 fn floors_of(c: Carton, plan: Plan, rules: Rules) -> List<Carton> {
   plan.cartons.filter(other => {
-    0 <= c.z_mm - top(other) <= rules.contact_gap_mm
-      and is_covered(other, Plan { ..plan, cartons: [c] })
+    0 <= c.z_mm - top(other) <= rules.contact_gap_mm and is_over(c, other)
   })
 }
 
@@ -87,9 +87,7 @@ fn first_safe_order(steps: [Step], plan: Plan, rules: Rules) -> List<Step>? {
     // This spares trying every order of the rest, only to find that one is out of reach.
     if step is :put_down(c)
         and steps.any(
-          other => other is :put_down(lower)
-            and lower.z_mm < c.z_mm
-            and is_covered(lower, Plan { ..plan, cartons: [c] })
+          other => other is :put_down(lower) and lower.z_mm < c.z_mm and is_over(c, lower)
         ) {
       continue
     }
@@ -124,10 +122,8 @@ fn expect_sound(restack: Restack, plan: Plan, rules: Rules) {
     expect restack.returned.has(c.id) == is_returned
     if is_returned {
       others = steps.filter(step => step != :take_off(c) and step != :put_down(c))
-      is_in_the_way = others.any(
-        step => step is :take_off(lower) | :put_down(lower)
-          and is_covered(lower, Plan { ..plan, cartons: [c] })
-      )
+      is_in_the_way =
+        others.any(step => step is :take_off(lower) | :put_down(lower) and is_over(c, lower))
       expect is_in_the_way or first_safe_order(others, plan, rules) is none
     }
 
@@ -317,10 +313,10 @@ fn works(moves: [Move], report: Report, plan: Plan, rules: Rules) -> Bool {
   }
 
   passes(pallet, rules) and moves.all(move => {
-    alone = Plan { ..plan, cartons: [named(move.carton, pallet)] }
+    moved = named(move.carton, pallet)
     returned.has(move.carton)
       or move.z_mm == 0
-      or pallet.cartons.any(floor => top(floor) == move.z_mm and is_covered(floor, alone))
+      or pallet.cartons.any(floor => top(floor) == move.z_mm and is_over(moved, floor))
   })
 }
 
@@ -409,8 +405,7 @@ fn can_reach(placed: [Carton], plan: Plan, rules: Rules) -> Bool {
 
   var off = placed.map(c => named(c.id, plan))
   for c in plan.cartons.sorted_by(each => each.z_mm) {
-    alone = Plan { ..plan, cartons: [c] }
-    if not off.has(c) and off.any(lower => is_covered(lower, alone)) { off.push(c) }
+    if not off.has(c) and off.any(lower => is_over(c, lower)) { off.push(c) }
   }
 
   back = finished.filter(c => off.any(each => each.id == c.id))
