@@ -1,10 +1,11 @@
 import random
+import ./drawn { weakened }
 import ./judging { judge }
 import ./model { random_case }
-import ./picker { can_top_or_swap, weakened }
 import ./plan { Plan, Rules }
 import ./samples { carton, move_to, plan_of, snug_rules }
 import ./steps { Steps, is_restack }
+import ./weak_carton { can_top_or_swap }
 
 fn relief(plan: Plan, rules: Rules) -> Steps? {
   var job = Job(plan, rules)
