@@ -1,4 +1,4 @@
-// The cases from the tickets, for single moves and the steps of a restack.
+// Whole answers for small pallets, word for word: single moves, and the steps of a restack.
 import ./plan { KeepApart, NeverAbove, Plan, Rules }
 import ./samples { carton, plan_of, snug_rules }
 import ../stack_check { check }

@@ -1,37 +1,31 @@
-import ./samples { carton, lax_rules, plan_of }
-
-fn to(id: Str, x_mm: Int, y_mm: Int, z_mm: Int) -> Move { Move { carton: id, x_mm, y_mm, z_mm } }
-
-fn firm_rules() -> Rules {
-  Rules { ..lax_rules(), min_support_percent: 60, max_overhang_mm: 0 }
-}
+import ./samples { carton, lax_rules, move_to, plan_of, snug_rules }
 
 test "a move changes one carton's place, and a turn swaps its sides" {
   before = plan_of([carton("a", 0, 0, 0), carton("b", 400, 0, 0, width: 100)])
-  expect Move { ..to("b", 1, 2, 200), is_turned: true }.applied_to(before)
+  expect Move { ..move_to("b", 1, 2, 200), is_turned: true }.applied_to(before)
     == plan_of([carton("a", 0, 0, 0), carton("b", 1, 2, 200, depth: 100)])
 }
 
 test "a fix leaves no fault, and puts the carton in free space" {
   crushed = plan_of([carton("cereal", 0, 0, 0, max_load: 0), carton("cans", 0, 0, 200)])
-  expect is_fix(to("cans", 400, 0, 0), crushed, firm_rules())
+  expect is_fix(move_to("cans", 400, 0, 0), crushed, snug_rules(60))
   expect not is_fix(
     each(
-      to("cans", 399, 0, 0),
-      to("cans", 801, 0, 0),
-      to("cans", 400, 0, 1),
-      to("cereal", 400, 0, 0),
-      to("nobody", 400, 0, 0),
+      move_to("cans", 399, 0, 0),
+      move_to("cans", 801, 0, 0),
+      move_to("cans", 400, 0, 1),
+      move_to("cereal", 400, 0, 0),
+      move_to("nobody", 400, 0, 0),
     ),
     crushed,
-    firm_rules(),
+    snug_rules(60),
   )
 }
 
 test "a carton that holds another up isn't taken out, even to be put back under it" {
   column = plan_of([carton("low", each(-10, -300), 0, 0), carton("high", 0, 0, 200)])
-  expect judge(to("low", 0, 0, 0).applied_to(column), firm_rules()).faults == []
-  expect not is_fix(to("low", 0, 0, 0), column, firm_rules())
+  expect judge(move_to("low", 0, 0, 0).applied_to(column), snug_rules(60)).faults == []
+  expect not is_fix(move_to("low", 0, 0, 0), column, snug_rules(60))
 }
 
 fn bridge(post_max_load: Int) -> Plan {
@@ -44,15 +38,11 @@ fn bridge(post_max_load: Int) -> Plan {
 }
 
 test "a carton comes out from under a bridge that stands without it" {
-  expect is_fix(to("cereal", 0, 400, 0), bridge(500), firm_rules())
-  expect not is_fix(to("cereal", 0, 400, 0), bridge(499), firm_rules())
-  expect not is_fix(to("cereal", 0, 400, 0), bridge(500), Rules {
-    ..firm_rules(),
-    min_support_percent: 81,
-  })
+  expect is_fix(move_to("cereal", 0, 400, 0), bridge(500), snug_rules(60))
+  expect not is_fix(move_to("cereal", 0, 400, 0), bridge(499), snug_rules(60))
+  expect not is_fix(move_to("cereal", 0, 400, 0), bridge(500), snug_rules(81))
 }
 
-// Whether this should be so is an open question in NOTES.md.
 test "a carton that's already crushed may carry more while another is out" {
   lid = plan_of([
     carton("cereal", 0, 0, 0, width: 200, max_load: 6000),
@@ -63,7 +53,7 @@ test "a carton that's already crushed may carry more while another is out" {
 
   expect judge(lid, lax_rules()).faults is [:crushed(before)] and before.load_g == 7200
   expect judge(without(lid, "soup"), lax_rules()).faults is [:crushed(out)] and out.load_g == 9000
-  expect is_fix(to("soup", 200, 0, 0), lid, lax_rules())
+  expect is_fix(move_to("soup", 200, 0, 0), lid, lax_rules())
 }
 
 test "a counterweight isn't lifted off a carton that would then tip" {

@@ -1,29 +1,25 @@
 import ./plan { KeepApart, NeverAbove }
-import ./samples { carton, lax_rules, plan_of }
+import ./samples { carton, move_to, plan_of, snug_rules }
 
-fn firm_rules() -> Rules {
+fn separating_rules() -> Rules {
   Rules {
-    ..lax_rules(),
-    min_support_percent: 75,
-    max_overhang_mm: 0,
+    ..snug_rules(),
     keep_apart: [KeepApart { goods: "cleaning", from: "food", min_gap_mm: 100 }],
     never_above: [NeverAbove { goods: "cleaning", over: "food" }],
   }
 }
 
-fn fix_for(plan: Plan, rules: Rules = firm_rules()) -> Move? {
+fn fix_for(plan: Plan, rules: Rules = separating_rules()) -> Move? {
   find_fix(plan, rules, judge(plan, rules))
 }
 
-fn to(id: Str, x_mm: Int, y_mm: Int, z_mm: Int) -> Move { Move { carton: id, x_mm, y_mm, z_mm } }
-
 test "the cans come off the cereal" {
   plan = plan_of([carton("cereal", 0, 0, 0, max_load: 999), carton("cans", 0, 0, 200)])
-  expect fix_for(plan) == to("cans", 400, 0, 0)
+  expect fix_for(plan) == move_to("cans", 400, 0, 0)
 }
 
 test "a carton that sticks out is pushed back in" {
-  expect fix_for(plan_of([carton("a", 813, 7, 0)])) == to("a", 800, 7, 0)
+  expect fix_for(plan_of([carton("a", 813, 7, 0)])) == move_to("a", 800, 7, 0)
 }
 
 test "the lighter of two forbidden neighbors moves away" {
@@ -31,12 +27,13 @@ test "the lighter of two forbidden neighbors moves away" {
     carton("cereal", 400, 0, 0),
     carton("bleach", 0, 0, 0, weight: 9000, goods: "cleaning"),
   ])
-  expect fix_for(plan) == to("cereal", 500, 0, 0)
+  expect fix_for(plan) == move_to("cereal", 500, 0, 0)
 }
 
 test "a lopsided load is brought back to the middle" {
   plan = plan_of([carton("cans", 0, 200, 0)])
-  expect fix_for(plan, Rules { ..firm_rules(), max_off_center_mm: 100 }) == to("cans", 300, 200, 0)
+  expect fix_for(plan, Rules { ..separating_rules(), max_off_center_mm: 100 })
+    == move_to("cans", 300, 200, 0)
 }
 
 test "a weight is shared between two cartons that couldn't take it alone" {
@@ -50,7 +47,7 @@ test "a weight is shared between two cartons that couldn't take it alone" {
     400,
   )
 
-  expect fix_for(plan) == to("cans", 280, 0, 200)
+  expect fix_for(plan) == move_to("cans", 280, 0, 200)
 }
 
 test "a carton that isn't at fault is used as a prop" {
@@ -65,7 +62,7 @@ test "a carton that isn't at fault is used as a prop" {
     400,
   )
 
-  expect fix_for(plan) == to("spare", 570, 0, 0)
+  expect fix_for(plan) == move_to("spare", 570, 0, 0)
 }
 
 // Each tin's share on the cereal is rounded down from 50.5 g, so together they just fit its rating.
@@ -76,7 +73,7 @@ test "a prop is found under many cartons, though it only works to the gram" {
 
   cereal = carton("cereal", 0, 0, 0, width: 1200, max_load: 1000)
   spare = carton("spare", 0, 600, 0, width: 1200, depth: 200)
-  expect fix_for(plan_of(tins + [cereal, spare])) == to("spare", 0, 400, 0)
+  expect fix_for(plan_of(tins + [cereal, spare])) == move_to("spare", 0, 400, 0)
 }
 
 // Either tin tips the shelf by itself, and neither is the right height to prop it up.
@@ -90,12 +87,12 @@ fn loaded_shelf() -> List<Carton> {
 }
 
 test "a load is moved from the free end of a shelf to where it holds the shelf down" {
-  rules = Rules { ..firm_rules(), min_support_percent: 60 }
-  expect fix_for(plan_of(loaded_shelf()), rules) == to("a", 250, 0, 300)
+  rules = Rules { ..separating_rules(), min_support_percent: 60 }
+  expect fix_for(plan_of(loaded_shelf()), rules) == move_to("a", 250, 0, 300)
 }
 
 test "a prop is preferred to a counterweight, though it's heavier" {
-  rules = Rules { ..firm_rules(), min_support_percent: 60 }
+  rules = Rules { ..separating_rules(), min_support_percent: 60 }
   spare = carton("spare", 800, 400, 0, weight: 20_000)
   expect fix_for(plan_of(loaded_shelf() + [spare]), rules) is some(move)
     and (move.carton, move.z_mm) == ("spare", 0)

@@ -1,9 +1,5 @@
 import ./plan { Plan }
-import ./samples { carton, lax_rules, plan_of }
-
-fn firm_rules() -> Rules {
-  Rules { ..lax_rules(), min_support_percent: 100, max_overhang_mm: 0 }
-}
+import ./samples { carton, plan_of, snug_rules }
 
 fn places(
   moved: Carton,
@@ -16,14 +12,14 @@ fn places(
 }
 
 test "places are on the grid, and flush with the pallet's edges" {
-  expect places(carton("a", 900, 0, 0), plan_of([], 425, 400), firm_rules())
+  expect places(carton("a", 900, 0, 0), plan_of([], 425, 400), snug_rules(100))
     == [(0, 0, 0), (10, 0, 0), (12, 0, 0), (20, 0, 0), (25, 0, 0)]
 }
 
 test "a slot that's off the grid is found, and so is the top of a carton" {
   rest = plan_of([carton("a", 0, 0, 0, width: 333), carton("b", 733, 0, 0)], 1133, 400)
-  expect places(carton("c", 0, 0, 900), rest, firm_rules()) == [(333, 0, 0), (733, 0, 200)]
-  expect places(carton("c", 0, 0, 900), rest, Rules { ..firm_rules(), max_height_mm: 399 })
+  expect places(carton("c", 0, 0, 900), rest, snug_rules(100)) == [(333, 0, 0), (733, 0, 200)]
+  expect places(carton("c", 0, 0, 900), rest, Rules { ..snug_rules(100), max_height_mm: 399 })
     == [(333, 0, 0)]
 }
 
@@ -31,7 +27,7 @@ test "a carton is turned if that's how it fits" {
   spots = find_spots(
     carton("a", 0, 0, 0, depth: 200),
     Stack(plan_of([], 200, 400), 0),
-    firm_rules(),
+    snug_rules(100),
     false,
   )
   expect spots == [
@@ -45,19 +41,21 @@ test "a carton is turned if that's how it fits" {
 }
 
 test "only places that keep the pallet in balance are listed" {
-  expect places(carton("a", 0, 0, 0), plan_of([]), Rules { ..firm_rules(), max_off_center_mm: 0 })
-    == [(400, 200, 0)]
+  expect places(carton("a", 0, 0, 0), plan_of([]), Rules {
+    ..snug_rules(100),
+    max_off_center_mm: 0,
+  }) == [(400, 200, 0)]
 }
 
 test "a prop has to be under a carton" {
   rest = plan_of([carton("air", 790, 0, 200, width: 10)], 800, 400)
-  expect places(carton("a", 0, 0, 0), rest, firm_rules(), must_bear: true) == [(400, 0, 0)]
+  expect places(carton("a", 0, 0, 0), rest, snug_rules(100), must_bear: true) == [(400, 0, 0)]
 }
 
 test "an open place has nothing above it, however high" {
   rest = Stack(plan_of([carton("air", 0, 0, 900, width: 25)], 600, 400), 0)
   var work = Work()
-  lefts = find_open_spots(carton("a", 0, 0, 0), rest, firm_rules(), 0, 70, edit work)
+  lefts = find_open_spots(carton("a", 0, 0, 0), rest, snug_rules(100), 0, 70, edit work)
     .map(spot => spot.move.x_mm)
   expect lefts == [70, 100, 140, 200]
 }
@@ -68,11 +66,11 @@ test "a height is skipped if it's too high, or too little of it is bare" {
     carton("b", 0, 0, 200, width: 100),
     carton("c", 400, 0, 0, height: 300),
   ])
-  expect find_heights(carton("d", 0, 0, 0), Stack(rest, 0), firm_rules()) == [0, 300]
-  expect find_heights(carton("d", 0, 0, 0, width: 300), Stack(rest, 0), firm_rules())
+  expect find_heights(carton("d", 0, 0, 0), Stack(rest, 0), snug_rules(100)) == [0, 300]
+  expect find_heights(carton("d", 0, 0, 0, width: 300), Stack(rest, 0), snug_rules(100))
     == [0, 200, 300]
   expect find_heights(carton("d", 0, 0, 0), Stack(rest, 0), Rules {
-    ..firm_rules(),
+    ..snug_rules(100),
     max_height_mm: 499,
   }) == [0]
 }
