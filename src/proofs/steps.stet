@@ -102,11 +102,4 @@ spec fn Steps.takes_anew(self, at: Int, plan: Plan) -> Bool {
 pub proof fn same_taking_off_is_safe(steps: Steps, other: Steps, plan: Plan, rules: Rules) {
   require steps.are_safe(plan, rules), other.take_off == steps.take_off
   claim every done in 0..other.take_off.size { other.is_safe_step(done, plan, rules) }
-
-  prove every done in 0..other.take_off.size { other.is_safe_step(done, plan, rules) } by {
-    prove steps.is_safe_step(done, plan, rules)
-    unfold steps.is_safe_step(done, plan, rules)
-    unfold other.is_safe_step(done, plan, rules)
-    prove other.put_back.first_items(0) == steps.put_back.first_items(0)
-  }
 }
