@@ -35,7 +35,6 @@ Rules 5, 6 and 7 hold both of the places as they're worded and of the report's e
   several is divided by area, and presses at the middle of each contact, shifted by as much as it
   leans. If it leans too far for that, just enough of it goes to the contacts that it leans toward.
   A center that's within a hair of the outline, too close for that division, counts as tipping.
-- Friction, wrap and braking aren't modeled.
 - The gap between goods is the shortest straight line, whatever is in between. Cartons that rest on
   each other across the contact gap are touching.
 - A carton that overhangs on several sides is named once, for the side where it's furthest out.
@@ -57,9 +56,6 @@ Rules 5, 6 and 7 hold both of the places as they're worded and of the report's e
 
 ### A carton's new place, in a move or a step
 - A carton stays upright, and may get a quarter turn. A move's way in is from above or from a side.
-- Places are tried on a 10 mm grid (300 steps, if that would be over 3 m), and lined up with the
-  edges and centers of the deck and of neighbors. A fix that exists only between those is missed,
-  which is why the command says that none "was found".
 - A carton goes to the best supported place, then the one on the fewest cartons, then one that needs
   no turn, then the nearest.
 - A distance is in centimeters however long it is. It stays exact, in millimeters, if rounding it

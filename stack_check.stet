@@ -168,14 +168,14 @@ pub fn check(plan: Plan, rules: Rules, with_steps: Bool = false) -> Report fails
 
   // THE STEPS OF A RESTACK
 
-  // No steps are given unless they've been checked in full.
-  claim if succeeds and result.restack is some(restack) { is_restack(restack.steps(), plan, rules) }
-
-  // They're looked for exactly if they're asked for, and there's no other way to a pass.
+  // Steps are looked for exactly if they're asked for, and there's no other way to a pass.
   claim if succeeds {
     result.looked_for_steps == (with_steps and result.verdict is :restack and result.fix is none)
       and (result.looked_for_steps or result.restack is none)
   }
+
+  // No steps are given unless they've been checked in full.
+  claim if succeeds and result.restack is some(restack) { is_restack(restack.steps(), plan, rules) }
 
   // Every step is safe, as `Steps.is_safe_step` defines it.
   claim if succeeds and result.restack is some(restack) {

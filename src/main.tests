@@ -3,6 +3,7 @@ import server/scenarios { CommandResult, run_command, start_command, write_file 
 import ./samples { carton, plan_of }
 
 const rules: Str = embed "../examples/rules.json"
+const first: Str = embed "../examples/first.json"
 const sound: Str = embed "../examples/sound.json"
 const crushed: Str = embed "../examples/crushed.json"
 const buried: Str = embed "../examples/buried.json"
@@ -18,6 +19,20 @@ fn with_tool(scene: fn()) {
 
 fn refusal(message: Str) -> CommandResult {
   CommandResult { exit_code: 2, stderr: "stack-check: {message}\n" }
+}
+
+test "the first example in README.md runs as it's shown" with scenarios {
+  with_tool(() => {
+    expect run_command("--rules rules -", input: first) == CommandResult {
+      exit_code: 1,
+      stdout: """
+        RESTACK: 3 cartons, 19.5 kg
+        - cereal is crushed under soup: it carries 8 kg, limit 6 kg.
+        Fix: move soup onto beans, 40 cm in from the left edge and flush with the front edge of the pallet.
+
+        """,
+    }
+  })
 }
 
 test "a sound plan passes, from a file or from standard input" with scenarios {
